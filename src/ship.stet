@@ -1,0 +1,150 @@
+// A ship's plan, and the changes that can be made to it.
+import json { Json }
+import unicode
+import ./compass { Side }
+import ./deck { Deck, LineCount, Name, Point, Square, Start }
+
+// A square on a deck. Decks are numbered from 0, at the bottom.
+pub data Spot { deck: Size, point: Point }
+
+// How many times a walk to a destination counts, when destinations compete for a sign's lines.
+pub table Importance | weight: Int {
+  normal             | 1
+  busy               | 3
+  vital              | 10
+}
+
+pub type Ship {
+  pub readonly decks: List<Deck>,
+  // This is by `unicode.name_key`, so a destination keeps its importance when it's moved.
+  importance: Map<Text, Importance> = Map(),
+} where decks.size > 0, "must have a deck"
+
+pub Ship is Json { is_saved = true }
+
+pub type Change =
+  | draw_corridor(Spot, Side)
+  | draw_stairs(Spot, Side, Flight)
+  | wall_off(Spot, Side)
+  | clear(Spot)
+  | set_sign(Spot, Side, LineCount?)
+  | set_destination(Spot, Name?)
+  | set_start(Spot, Start?)
+  | set_importance(Name, Importance)
+  | insert_deck(Size, Name)
+  | rename_deck(Size, Name)
+  | remove_deck(Size)
+
+pub table Flight | decks_up: Int {
+  up             | 1
+  down           | -1
+}
+
+pub table Refusal | message: Str {
+  no_such_deck    | "There's no deck there."
+  name_taken      | "Another deck has that name."
+  only_deck       | "A ship needs at least one deck."
+}
+
+pub fn Ship.new() -> Ship { Ship { decks: [Deck.new("Deck 1")] } }
+
+pub fn Ship.square(self, spot: Spot) -> Square { @decks[spot.deck].square(spot.point) }
+
+pub fn Ship.importance_of(self, destination: Str) -> Importance {
+  @importance.get(unicode.name_key(destination)) else :normal
+}
+
+// Finds a deck by its name, whatever the case of its letters.
+pub fn Ship.find_deck(self, name: Str) -> Size? {
+  @decks.find_where(deck => unicode.name_key(deck.name) == unicode.name_key(name))
+}
+
+// Fails with a Refusal or a deck.Blocked, and then changes nothing.
+pub fn Ship.apply(edit self, change: Change) {
+  match change {
+    :draw_corridor(spot, side) => {
+      @change_deck(spot.deck, deck => deck.draw_corridor(spot.point, side))
+    }
+    :draw_stairs(spot, side, flight) => @draw_flight(spot, side, flight)
+    :wall_off(spot, side) => @change_deck(spot.deck, deck => deck.wall_off(spot.point, side))
+    :clear(spot) => @change_deck(spot.deck, deck => deck.clear(spot.point))
+    :set_sign(spot, facing, line_count) => {
+      @change_deck(spot.deck, deck => deck.set_sign(spot.point, facing, line_count))
+    }
+    :set_destination(spot, name) => {
+      @change_deck(spot.deck, deck => deck.set_destination(spot.point, name))
+    }
+    :set_start(spot, start) => @change_deck(spot.deck, deck => deck.set_start(spot.point, start))
+    :set_importance(name, importance) => @importance[unicode.name_key(name)] = importance
+    :insert_deck(level, name) => @insert_deck(level, name)
+    :rename_deck(level, name) => {
+      if @find_deck(name) is some(other) and other != level { fail Refusal.name_taken }
+      @change_deck(level, deck => deck.name = name)
+    }
+    :remove_deck(level) => {
+      if level >= @decks.size { fail Refusal.no_such_deck }
+      if @decks.size == 1 { fail Refusal.only_deck }
+      _ = @decks.remove(level)
+    }
+  }
+}
+
+fn Ship.change_deck<E>(edit self, level: Size, change: fn(edit Deck) fails E) {
+  if level >= @decks.size { fail Refusal.no_such_deck }
+  change(edit @decks[level])
+}
+
+fn Ship.draw_flight(edit self, spot: Spot, side: Side, flight: Flight) {
+  other = Size.of(spot.deck + flight.decks_up) else fail Refusal.no_such_deck
+  if max(spot.deck, other) >= @decks.size { fail Refusal.no_such_deck }
+
+  // Both ends are checked first, so that half a flight is never left behind.
+  if [spot.deck, other].any(level => @decks[level].exit(spot.point, side) == :corridor) {
+    fail deck.Blocked.by_corridor
+  }
+
+  for level in [spot.deck, other] { @decks[level].draw_stairs(spot.point, side) }
+}
+
+// Stairs that joined the decks on either side are carried through the new one.
+fn Ship.insert_deck(edit self, level: Size, name: Name) {
+  if level > @decks.size { fail Refusal.no_such_deck }
+  if @find_deck(name) is not none { fail Refusal.name_taken }
+
+  var inserted = Deck.new(name)
+  if 0 < level < @decks.size {
+    for point, square in @decks[level - 1].squares {
+      for side in Side.all {
+        if square.exits.get(side) == :stairs and @decks[level].exit(point, side) == :stairs {
+          inserted.draw_stairs(point, side)
+        }
+      }
+    }
+  }
+
+  @decks.insert(level, inserted)
+}
+
+pub fn Ship.to_json(self) -> Text { json.pretty(json.encode(self)) + "\n" }
+
+pub type Flaw = one_way_corridor(Name) | repeated_deck(Name)
+
+pub Flaw is Shown {
+  fn text(self) -> LogLine {
+    match self {
+      :one_way_corridor(name) => "a corridor on {name} is open at only one end"
+      :repeated_deck(name) => "two decks are called {name}"
+    }
+  }
+}
+
+// Fails with a json.Error, or with a Flaw if it's a plan that no changes could have made.
+pub fn Ship.from_json(bytes: [u8]) -> Ship {
+  ship = json.decode_saved<Ship>(bytes)
+  for level, saved in ship.decks {
+    if not saved.has_two_way_corridors() { fail Flaw.one_way_corridor(saved.name) }
+    if ship.find_deck(saved.name) != level { fail Flaw.repeated_deck(saved.name) }
+  }
+
+  ship
+}
