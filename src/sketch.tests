@@ -13,6 +13,16 @@ pub fn empty_ship(deck_names: [Name]) -> Ship {
   drawn
 }
 
+// Draws a corridor from a spot, with a letter for each step: f(ore), a(ft), p(ort) or s(tarboard).
+pub fn draw(edit plan: Ship, from: Spot, steps: Str) {
+  var spot = from
+  for letter in steps.bytes {
+    side = Side.all.first_where(side => side.name[0] == letter) else panic("that's not a side")
+    plan.apply(:draw_corridor(spot, side))
+    spot.point = spot.point.next(side) else panic("the corridor was drawn")
+  }
+}
+
 // Generated changes are made on three small decks, so that they often meet.
 pub type Three = Int where 0 <= it <= 2
 pub data Near { x: Three, y: Three, deck: Three }
@@ -47,4 +57,21 @@ pub fn Doodle.change(self) -> Change {
     :rename_deck(level, place) => :rename_deck(level, Name(place.name))
     :remove_deck(level) => :remove_deck(level)
   }
+}
+
+// Three decks that are full of corridors and stairs, with the doodles drawn over them. Doodles
+// alone would seldom join a start to a destination.
+pub fn doodled_ship(doodles: [Doodle]) -> Ship {
+  var plan = empty_ship(["A", "B", "C"])
+  for level in 0..3 { draw(edit plan, at(0, 0, level), "ffssaappfssapf") }
+  for level in 0..2 {
+    plan.apply(:draw_stairs(at(0, 1, level), :aft, :up))
+    plan.apply(:draw_stairs(at(2, 2, level), :fore, :up))
+  }
+
+  plan.apply(:set_start(at(1, 0), Start { name: "Gangway", looking: :starboard }))
+  plan.apply(:set_destination(at(2, 0, 2), "spa"))
+  plan.apply(:set_destination(at(1, 2, 1), "bar"))
+  for doodle in doodles { plan.apply(doodle.change()) catch _ {} }
+  plan
 }

@@ -1,0 +1,85 @@
+// A ship as someone on foot meets it: the squares to stand on, and the ways out of each.
+import ./compass { Side }
+import ./deck { Square }
+import ./ship { Ship, Spot }
+
+// A flight of stairs is as long as this many squares of corridor.
+const flight_length = 3
+
+// Entering a stairwell costs something too. Otherwise, stepping out at a deck on the way and
+// straight back in would tie with staying on the stairs.
+const stairwell_door_length = 1
+
+pub type Length = Int where 1 <= it <= u32.max_value()
+
+// A way leaves a square by one side. Stairs are one way for each deck that they serve, and
+// `stairs_to` is that deck.
+pub data Way { side: Side, stairs_to: Size?, to: Size, length: Length }
+
+// Where someone is looking when they get to the other end. Stairs turn back on themselves, so they
+// let people out by the same side that they took them in.
+pub fn Way.looking_after(self) -> Side {
+  if @stairs_to is none { @side } else { @side.opposite() }
+}
+
+pub data Node { spot: Spot, square: Square, ways: List<Way> }
+
+// The ways on, for someone who has just arrived and wouldn't think of turning back.
+pub fn Node.ways_on(self, looking: Side) -> List<Way> {
+  @ways.filter(way => way.side != looking.opposite())
+}
+
+// Nodes are in order from the bottom deck up, and on each from the stern to the bow.
+pub type Walkways { pub readonly nodes: List<Node>, by_spot: Map<Spot, Size> }
+
+pub fn Walkways.new(plan: Ship) -> Walkways {
+  var spots = List<Spot>()
+  for level, each_deck in plan.decks {
+    for point, _ in each_deck.squares { spots.push(Spot { deck: level, point }) }
+  }
+
+  spots.sort_by(spot => (spot.deck, spot.point.x, spot.point.y))
+  var by_spot = Map<Spot, Size>()
+  for node, spot in spots { by_spot[spot] = node }
+
+  nodes = spots.map(spot => {
+    Node { spot, square: plan.square(spot), ways: ways_from(plan, spot, by_spot) }
+  })
+
+  Walkways { nodes, by_spot }
+}
+
+pub fn Walkways.find(self, spot: Spot) -> Size? { @by_spot.get(spot) }
+
+fn ways_from(plan: Ship, spot: Spot, by_spot: Map<Spot, Size>) -> List<Way> {
+  var ways = List<Way>()
+  for side in Side.all {
+    match plan.decks[spot.deck].exit(spot.point, side) else continue {
+      :corridor => {
+        point = spot.point.next(side) else panic("a corridor leads to a square")
+        to = by_spot.get(Spot { ..spot, point }) else panic("a corridor is open at both ends")
+        ways.push(Way { side, stairs_to: none, to, length: 1 })
+      }
+      :stairs => for level in decks_served(plan, spot, side) {
+        to = by_spot.get(Spot { ..spot, deck: level }) else panic("stairs are on a square")
+        length = stairwell_door_length + flight_length * (level - spot.deck).abs()
+        ways.push(Way { side, stairs_to: level, to, length })
+      }
+    }
+  }
+
+  ways
+}
+
+// The other decks that the stairs on this side reach without a break.
+fn decks_served(plan: Ship, spot: Spot, side: Side) -> List<Size> {
+  has_stairs = plan.decks.map(each_deck => each_deck.exit(spot.point, side) == :stairs)
+  var level = spot.deck, served = List<Size>()
+  while level > 0 and has_stairs[level - 1] { level -= 1 }
+  while has_stairs.get(level) == true {
+    if level != spot.deck { served.push(level) }
+    level += 1
+  }
+
+  served
+}
