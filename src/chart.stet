@@ -1,0 +1,108 @@
+// The best way to every destination, from anywhere on a ship.
+import unicode
+import ./compass { Side }
+import ./deck { Name }
+import ./distances { Network, are_exact, is_shortest }
+import ./ship { Importance, Ship }
+import ./walkways { Node, Walkways, Way }
+
+// Squares that have the same name are doors of one destination, and the nearest will do.
+pub data Destination {
+  name: Name,
+  importance: Importance,
+  doors: List<Size>,
+  remaining: List<Int?>,
+}
+
+// Whether someone at this node has further to go, and can get there.
+pub fn Destination.is_beyond(self, node: Size) -> Bool {
+  @remaining.get(node) is some(some(distance)) and distance > 0
+}
+
+pub data Origin { name: Name, node: Size, looking: Side }
+
+// Where someone stands, and which way they're looking.
+pub data Stance { node: Size, looking: Side, is_setting_out: Bool = false }
+
+// The destinations are in order of their names, and the origins in the order of their nodes.
+pub type Chart {
+  pub readonly walkways: Walkways,
+  pub readonly destinations: List<Destination>,
+  pub readonly origins: List<Origin>,
+}
+  claim every destination in @destinations {
+    are_exact(@walkways.nodes, destination.doors, destination.remaining)
+  }
+
+pub fn Chart.new(plan: Ship) -> Chart {
+  ways = Walkways.new(plan)
+  network = Network.new(ways.nodes)
+  var destinations = List<Destination>()
+  for (name, doors) in doors_by_name(ways.nodes) {
+    remaining = distances.measure(ways.nodes, network, doors)
+    destinations.push(Destination { name, importance: plan.importance_of(name), doors, remaining })
+  }
+
+  origins = origins_among(ways.nodes)
+  Chart { walkways: ways, destinations, origins }
+}
+
+fn doors_by_name(nodes: [Node]) -> List<(Name, List<Size>)> {
+  var by_key = Map<Text, (Name, List<Size>)>()
+  for door, node in nodes {
+    name = node.square.destination else continue
+    by_key.get_or_insert(unicode.name_key(name), (name, [])).1.push(door)
+  }
+
+  by_key.values().sorted_by(named => unicode.name_key(named.0))
+}
+
+fn origins_among(nodes: [Node]) -> List<Origin> {
+  var origins = List<Origin>()
+  for index, node in nodes {
+    start = node.square.start else continue
+    origins.push(Origin { name: start.name, node: index, looking: start.looking })
+  }
+
+  origins
+}
+
+pub fn Origin.stance(self) -> Stance {
+  Stance { node: @node, looking: @looking, is_setting_out: true }
+}
+
+pub fn stance_after(way: Way) -> Stance { Stance { node: way.to, looking: way.looking_after() } }
+
+// The ways that someone here would think of taking. Only at the very start is going back one.
+pub fn Chart.choices(self, stance: Stance) -> List<Way> {
+  node = @walkways.nodes[stance.node]
+  if stance.is_setting_out { node.ways } else { node.ways_on(stance.looking) }
+}
+
+// The first way of a shortest walk. If there are several, it's the one that needs the least
+// turning.
+pub fn Chart.best_way(self, stance: Stance, destination: Size) -> Way? {
+  require stance.node < @walkways.nodes.size, destination < @destinations.size
+
+  claim (result is not none) == @destinations[destination].is_beyond(stance.node)
+  claim if result is some(way) {
+    @walkways.nodes[stance.node].ways.has(way)
+      and is_shortest(way, stance.node, @destinations[destination].remaining)
+  }
+
+  remaining = @destinations[destination].remaining
+  @walkways.nodes[stance.node].ways
+    .filter(way => is_shortest(way, stance.node, remaining))
+    .min_by(way => stance.looking.arrow_to(way.side).awkwardness)
+}
+
+// Each stance from which a well-guided stranger has further to go, in order.
+pub fn Chart.route(self, origin: Origin, destination: Size) -> List<Stance> {
+  var stances = List<Stance>(), stance = origin.stance()
+  while @best_way(stance, destination) is some(way) {
+    stances.push(stance)
+    stance = stance_after(way)
+  }
+
+  stances
+}
