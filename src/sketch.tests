@@ -23,6 +23,24 @@ pub fn draw(edit plan: Ship, from: Spot, steps: Str) {
   }
 }
 
+// A crossroads at (0, 0), with a stranger who comes to it from aft:
+//
+//                 Bar
+//                  |
+//     Gangway ---- + ---- Gym
+//                  |
+//                 Spa
+pub fn crossroads() -> Ship {
+  var plan = Ship.new()
+  draw(edit plan, at(-2, 0), "ffff")
+  draw(edit plan, at(0, -1), "ssss")
+  plan.apply(:set_start(at(-2, 0), Start { name: "Gangway", looking: :fore }))
+  plan.apply(:set_destination(at(0, -1), "Bar"))
+  plan.apply(:set_destination(at(2, 0), "Gym"))
+  plan.apply(:set_destination(at(0, 3), "Spa"))
+  plan
+}
+
 // Generated changes are made on three small decks, so that they often meet.
 pub type Three = Int where 0 <= it <= 2
 pub data Near { x: Three, y: Three, deck: Three }

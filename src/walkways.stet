@@ -22,7 +22,9 @@ pub fn Way.looking_after(self) -> Side {
   if @stairs_to is none { @side } else { @side.opposite() }
 }
 
+// A side and a deck are all that a sign can say, so they have to be enough to pick one way.
 pub data Node { spot: Spot, square: Square, ways: List<Way> }
+  where ways.all(a => ways.all(b => a == b or a.side != b.side or a.stairs_to != b.stairs_to))
 
 // The ways on, for someone who has just arrived and wouldn't think of turning back.
 pub fn Node.ways_on(self, looking: Side) -> List<Way> {

@@ -1,0 +1,97 @@
+// What one sign says, and where that sends its reader.
+import ./chart { Chart, Stance }
+import ./compass { Arrow, Side }
+import ./deck { LineCount }
+import ./walkways { Node, Way }
+
+// The walks to one destination that come face to face with a sign, weighted by its importance.
+// `choosing` counts only those that have a choice to make there.
+pub data Need { choosing: Size = 0, passing: Size = 0 }
+
+// If the arrow points at stairs, `stairs_to` is the deck to leave them at.
+pub data Line { destination: Size, arrow: Arrow, stairs_to: Size?, need: Need }
+
+// `left_off` has the lines that there's no room for. Both lists begin with the most needed.
+pub data Sign { node: Size, facing: Side, lines: List<Line>, left_off: List<Line> }
+
+// The way that this line sends someone who reads it here, while looking that way.
+pub fn Line.follow(self, node: Node, looking: Side) -> Way? {
+  node.ways.first_where(way => way.side == looking.turned(@arrow) and way.stairs_to == @stairs_to)
+}
+
+// Whether a reader who stands facing the sign, and does as the line says, gets closer by every step
+// of the way that they take.
+pub spec fn shortens_the_walk(chart: Chart, node: Size, facing: Side, line: Line) -> Bool {
+  node < chart.walkways.nodes.size
+    and line.destination < chart.destinations.size
+    and line.follow(chart.walkways.nodes[node], facing.opposite()) is some(way)
+    and chart.destinations[line.destination].remaining[node] is some(before)
+    and chart.destinations[line.destination].remaining.get(way.to) is some(some(after))
+    and after < before
+    and after + way.length == before
+}
+
+// `needs` has an entry for each of the chart's destinations.
+pub fn Sign.write(
+  chart: Chart,
+  node: Size,
+  facing: Side,
+  line_count: LineCount,
+  needs: [Need],
+) -> Sign {
+  require node < chart.walkways.nodes.size, needs.size == chart.destinations.size
+
+  claim result.node == node and result.facing == facing
+  claim result.lines.size <= line_count
+  claim every line in result.lines { shortens_the_walk(chart, node, facing, line) }
+
+  // A destination that can be reached is left off only if the sign is full of ones that are needed
+  // at least as much.
+  claim every index, destination in chart.destinations {
+    if destination.is_beyond(node) and not result.lines.any(line => line.destination == index) {
+      result.lines.size == line_count
+        and every line in result.lines { needs[line.destination].choosing >= needs[index].choosing }
+    }
+  }
+
+  var lines = possible_lines(chart, node, facing, needs)
+  lines.sort_by(line => rank(chart, node, line))
+  left_off = lines.split_off(min(line_count, lines.size))
+  Sign { node, facing, lines, left_off }
+}
+
+// A line for each destination that can be reached from here.
+fn possible_lines(chart: Chart, node: Size, facing: Side, needs: [Need]) -> List<Line> {
+  require node < chart.walkways.nodes.size, needs.size == chart.destinations.size
+
+  claim every line in result {
+    shortens_the_walk(chart, node, facing, line) and line.need == needs[line.destination]
+  }
+
+  claim every index, destination in chart.destinations {
+    if destination.is_beyond(node) { result.any(line => line.destination == index) }
+  }
+
+  reader = Stance { node, looking: facing.opposite() }
+  var lines = List<Line>()
+  for destination, need in needs {
+    way = chart.best_way(reader, destination) else continue
+    arrow = reader.looking.arrow_to(way.side)
+    lines.push(Line { destination, arrow, stairs_to: way.stairs_to, need })
+  }
+
+  lines
+}
+
+// The lowest rank gets a line first. Lines that no walk needs go to what lies onward, and then to
+// what's important and near.
+fn rank(chart: Chart, node: Size, line: Line) -> (Int, Int, Bool, Int, Int) {
+  destination = chart.destinations[line.destination]
+  (
+    -line.need.choosing,
+    -line.need.passing,
+    line.arrow == :back,
+    -destination.importance.weight,
+    destination.remaining[node] else panic("a line is for a destination that can be reached"),
+  )
+}
