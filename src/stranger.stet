@@ -1,0 +1,79 @@
+// An imaginary passenger, who knows nothing about the ship but what its signs say.
+import ./chart { Origin, Stance, stance_after }
+import ./distances { is_shortest }
+import ./sign { Line }
+import ./signage { Signage }
+import ./walkways { Way }
+
+pub table Lapse   | message: Str {
+  no_sign         | "there's no sign"
+  sign_faces_away | "no sign faces them"
+  sign_is_full    | "the sign is full"
+}
+
+// Why the stranger went the way that they did.
+pub type Cue = sign(Line) | only_way | guess(Lapse)
+
+pub data Step { stance: Stance, cue: Cue, way: Way }
+
+// Whether a sign on this square, turned toward the stranger, has this line.
+spec fn can_read(signage: Signage, stance: Stance, line: Line) -> Bool {
+  signage.signs.get((stance.node, stance.looking.opposite())) is some(seen) and seen.lines.has(line)
+}
+
+spec fn is_told(signage: Signage, stance: Stance, destination: Size) -> Bool {
+  signage.signs.get((stance.node, stance.looking.opposite())) is some(seen)
+    and seen.lines.any(line => line.destination == destination)
+}
+
+// A stranger who has to guess is made to guess right, so that one walk finds all of its gaps.
+pub fn next_step(signage: Signage, stance: Stance, destination: Size) -> Step {
+  require stance.node < signage.chart.walkways.nodes.size
+  require destination < signage.chart.destinations.size
+  require signage.chart.destinations[destination].is_beyond(stance.node)
+
+  claim result.stance == stance
+  claim if result.cue is :sign(line) {
+    can_read(signage, stance, line)
+      and line.destination == destination
+      and line.follow(signage.chart.walkways.nodes[stance.node], stance.looking) == result.way
+  }
+
+  claim (result.cue is :guess(_))
+    == (not is_told(signage, stance, destination) and signage.chart.choices(stance).size != 1)
+
+  node = signage.chart.walkways.nodes[stance.node]
+  seen = signage.sign_facing(stance)
+  if seen is some(facing)
+      and facing.lines.first_where(line => line.destination == destination) is some(line) {
+    way = line.follow(node, stance.looking) else panic("an arrow points along a way")
+    return Step { stance, cue: :sign(line), way }
+  }
+
+  if signage.chart.choices(stance) is [way] { return Step { stance, cue: :only_way, way } }
+
+  lapse: Lapse = if seen is not none {
+    :sign_is_full
+  } else if node.square.signs.sides().is_empty() {
+    :no_sign
+  } else {
+    :sign_faces_away
+  }
+
+  way = signage.chart.best_way(stance, destination) else panic("the destination can be reached")
+  Step { stance, cue: :guess(lapse), way }
+}
+
+// Has no steps if the stranger is there already, or if there's no way to get there.
+pub fn walk(signage: Signage, origin: Origin, destination: Size) -> List<Step> {
+  goal = signage.chart.destinations[destination]
+  var steps = List<Step>(), stance = origin.stance()
+  while goal.is_beyond(stance.node) {
+    step = next_step(signage, stance, destination)
+    if not is_shortest(step.way, stance.node, goal.remaining) { panic("a stranger went astray") }
+    stance = stance_after(step.way)
+    steps.push(step)
+  }
+
+  steps
+}
