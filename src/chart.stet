@@ -12,6 +12,8 @@ pub data Destination {
   importance: Importance,
   doors: List<Size>,
   remaining: List<Int?>,
+  // For each node, the fewest junctions without a sign that a shortest walk goes on to meet.
+  unsigned_ahead: List<Size>,
 }
 
 // Whether someone at this node has further to go, and can get there.
@@ -40,7 +42,9 @@ pub fn Chart.new(plan: Ship) -> Chart {
   var destinations = List<Destination>()
   for (name, doors) in doors_by_name(ways.nodes) {
     remaining = distances.measure(ways.nodes, network, doors)
-    destinations.push(Destination { name, importance: plan.importance_of(name), doors, remaining })
+    unsigned_ahead = count_unsigned_ahead(ways.nodes, remaining)
+    importance = plan.importance_of(name)
+    destinations.push(Destination { name, importance, doors, remaining, unsigned_ahead })
   }
 
   origins = origins_among(ways.nodes)
@@ -55,6 +59,34 @@ fn doors_by_name(nodes: [Node]) -> List<(Name, List<Size>)> {
   }
 
   by_key.values().sorted_by(named => unicode.name_key(named.0))
+}
+
+// Works outward from the doors, so that each node's count can build on those of the nodes after it.
+fn count_unsigned_ahead(nodes: [Node], remaining: [Int?]) -> List<Size> {
+  var nearest_first = List<(Size, Int)>()
+  for node, distance in remaining {
+    if distance is some(length) and length > 0 { nearest_first.push((node, length)) }
+  }
+
+  nearest_first.sort_by_int(entry => entry.1)
+  var counts = List.filled(nodes.size, Size(0))
+  for (node, _) in nearest_first {
+    counts[node] = nodes[node].ways
+      .filter(way => is_shortest(way, node, remaining))
+      .map(way => unsigned_along(way, nodes, remaining, counts))
+      .min() else panic("a shortest walk has a first way")
+  }
+
+  counts
+}
+
+fn unsigned_along(way: Way, nodes: [Node], remaining: [Int?], unsigned_ahead: [Size]) -> Size {
+  if remaining[way.to] == 0 { return 0 }
+
+  next = nodes[way.to]
+  looking = way.looking_after()
+  is_unsigned = next.square.signs.get(looking.opposite()) is none and next.ways_on(looking).size > 1
+  unsigned_ahead[way.to] + if is_unsigned { 1 } else { 0 }
 }
 
 fn origins_among(nodes: [Node]) -> List<Origin> {
@@ -79,8 +111,8 @@ pub fn Chart.choices(self, stance: Stance) -> List<Way> {
   if stance.is_setting_out { node.ways } else { node.ways_on(stance.looking) }
 }
 
-// The first way of a shortest walk. If there are several, it's the one that needs the least
-// turning.
+// The first way of a shortest walk. A ship often has two, such as one down each side, so the one
+// with fewer unsigned junctions is preferred, and then the one that needs less turning here.
 pub fn Chart.best_way(self, stance: Stance, destination: Size) -> Way? {
   require stance.node < @walkways.nodes.size, destination < @destinations.size
 
@@ -90,10 +122,13 @@ pub fn Chart.best_way(self, stance: Stance, destination: Size) -> Way? {
       and is_shortest(way, stance.node, @destinations[destination].remaining)
   }
 
-  remaining = @destinations[destination].remaining
+  goal = @destinations[destination]
   @walkways.nodes[stance.node].ways
-    .filter(way => is_shortest(way, stance.node, remaining))
-    .min_by(way => stance.looking.arrow_to(way.side).awkwardness)
+    .filter(way => is_shortest(way, stance.node, goal.remaining))
+    .min_by(way => (
+      unsigned_along(way, @walkways.nodes, goal.remaining, goal.unsigned_ahead),
+      stance.looking.arrow_to(way.side).awkwardness,
+    ))
 }
 
 // Each stance from which a well-guided stranger has further to go, in order.

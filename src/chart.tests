@@ -16,6 +16,20 @@ test "of two equal ways round a block, the one that starts straight ahead is tak
   expect first_route(plan) == [at(0, 0), second]
 }
 
+test "of two equal ways, the one whose junctions have signs is taken" {
+  var plan = Ship.new()
+  draw(edit plan, at(0, 0), "ffssaapp")
+  draw(edit plan, at(2, 1), "f")
+  draw(edit plan, at(1, 2), "s")
+  plan.apply(:set_start(at(0, 0), Start { name: "Gangway", looking: :fore }))
+  plan.apply(:set_destination(at(2, 2), "Spa"))
+  expect first_route(plan)[1] == at(1, 0)
+  plan.apply(:set_sign(at(1, 2), :fore, 1))
+  expect first_route(plan)[1] == at(1, 0)
+  plan.apply(:set_sign(at(1, 2), :aft, 1))
+  expect first_route(plan)[1] == at(0, 1)
+}
+
 test "squares with one name are one destination, and the nearest is chosen" {
   var plan = Ship.new()
   draw(edit plan, at(0, 0), "fffff")
