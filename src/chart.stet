@@ -72,9 +72,10 @@ fn count_unsigned_ahead(nodes: [Node], remaining: [Int?]) -> List<Size> {
   var counts = List.filled(nodes.size, Size(0))
   for (node, _) in nearest_first {
     counts[node] = nodes[node].ways
-      .filter(way => is_shortest(way, node, remaining))
-      .map(way => unsigned_along(way, nodes, remaining, counts))
-      .min() else panic("a shortest walk has a first way")
+        .filter(way => is_shortest(way, node, remaining))
+        .map(way => unsigned_along(way, nodes, remaining, counts))
+        .min()
+      else panic("a shortest walk has a first way")
   }
 
   counts
@@ -125,10 +126,12 @@ pub fn Chart.best_way(self, stance: Stance, destination: Size) -> Way? {
   goal = @destinations[destination]
   @walkways.nodes[stance.node].ways
     .filter(way => is_shortest(way, stance.node, goal.remaining))
-    .min_by(way => (
-      unsigned_along(way, @walkways.nodes, goal.remaining, goal.unsigned_ahead),
-      stance.looking.arrow_to(way.side).awkwardness,
-    ))
+    .min_by(
+      way => (
+        unsigned_along(way, @walkways.nodes, goal.remaining, goal.unsigned_ahead),
+        stance.looking.arrow_to(way.side).awkwardness,
+      )
+    )
 }
 
 // Each stance from which a well-guided stranger has further to go, in order.

@@ -1,4 +1,5 @@
-import ./sketch { Doodle, at, doodled_ship, draw, empty_ship }
+import ./sample { draw }
+import ./sketch { Doodle, at, doodled_ship, empty_ship }
 import ./deck { Start }
 import ./ship { Spot }
 

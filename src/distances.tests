@@ -1,4 +1,5 @@
-import ./sketch { at, draw, empty_ship }
+import ./sample { draw }
+import ./sketch { at, empty_ship }
 import ./walkways { Walkways }
 
 // A corridor of five squares, and one of two that isn't joined to it.

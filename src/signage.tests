@@ -1,5 +1,6 @@
 import ./deck { Start }
-import ./sketch { at, crossroads, draw }
+import ./sample { draw }
+import ./sketch { at, crossroads }
 
 // The destinations on the sign at (0, 0) that faces aft.
 fn listed(plan: Ship) -> List<Text> {

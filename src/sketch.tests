@@ -1,6 +1,7 @@
 // Helpers that draw ships for the tests.
 import ./compass { Side }
 import ./deck { LineCount, Name, Point, Start }
+import ./sample { draw }
 import ./ship { Change, Flight, Importance, Ship, Spot }
 
 pub fn at(x: i32, y: i32, deck: Size = 0) -> Spot { Spot { deck, point: Point { x, y } } }
@@ -11,16 +12,6 @@ pub fn empty_ship(deck_names: [Name]) -> Ship {
   drawn.apply(:rename_deck(0, deck_names[0]))
   for level in 1..deck_names.size { drawn.apply(:insert_deck(level, deck_names[level])) }
   drawn
-}
-
-// Draws a corridor from a spot, with a letter for each step: f(ore), a(ft), p(ort) or s(tarboard).
-pub fn draw(edit plan: Ship, from: Spot, steps: Str) {
-  var spot = from
-  for letter in steps.bytes {
-    side = Side.all.first_where(side => side.name[0] == letter) else panic("that's not a side")
-    plan.apply(:draw_corridor(spot, side))
-    spot.point = spot.point.next(side) else panic("the corridor was drawn")
-  }
 }
 
 // A crossroads at (0, 0), with a stranger who comes to it from aft:
@@ -90,6 +81,9 @@ pub fn doodled_ship(doodles: [Doodle]) -> Ship {
   plan.apply(:set_start(at(1, 0), Start { name: "Gangway", looking: :starboard }))
   plan.apply(:set_destination(at(2, 0, 2), "spa"))
   plan.apply(:set_destination(at(1, 2, 1), "bar"))
-  for doodle in doodles { plan.apply(doodle.change()) catch _ {} }
+  for doodle in doodles {
+    plan.apply(doodle.change()) catch _ {}
+  }
+
   plan
 }

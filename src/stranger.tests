@@ -1,7 +1,8 @@
 import ./compass { Side }
 import ./deck { Start }
 import ./ship { Ship }
-import ./sketch { at, crossroads, draw, empty_ship }
+import ./sample { draw }
+import ./sketch { at, crossroads, empty_ship }
 
 // What the stranger from the first origin goes by at each step.
 fn cues(plan: Ship, name: Str) -> List<Text> {

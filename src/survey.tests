@@ -2,7 +2,8 @@ import random
 import ./sign
 import ./walkways { Walkways }
 import ./deck { Start }
-import ./sketch { Doodle, at, crossroads, doodled_ship, draw }
+import ./sample { draw }
+import ./sketch { Doodle, at, crossroads, doodled_ship }
 
 test "a junction is marked until a sign there has every destination" {
   var plan = crossroads()

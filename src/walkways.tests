@@ -1,4 +1,5 @@
-import ./sketch { at, draw, empty_ship }
+import ./sample { draw }
+import ./sketch { at, empty_ship }
 
 fn node_at(plan: Ship, spot: Spot) -> Node {
   walkways = Walkways.new(plan)
