@@ -1,0 +1,47 @@
+// The words on the signs, for the screen and for the sign maker.
+import ./ship { Ship }
+import ./sign { Line, Sign }
+import ./survey { Survey }
+
+// Such as "← Pool (up to Lido)".
+pub fn line_text(plan: Ship, found: Survey, node: Size, line: Line) -> Text {
+  chart = found.signage.chart
+  text = "{line.arrow.glyph} {chart.destinations[line.destination].name}"
+  level = line.stairs_to else return text
+  "{text} ({climb(plan, chart.walkways.nodes[node].spot.deck, level)})"
+}
+
+pub fn climb(plan: Ship, from: Size, to: Size) -> Text {
+  "{if to > from { "up" } else { "down" }} to {plan.decks[to].name}"
+}
+
+// A sign's lines from top to bottom, with those that point the same way together.
+pub fn in_reading_order(written: Sign) -> List<Line> {
+  claim is_permutation(result, written.lines)
+
+  written.lines.sorted_by(line => (Int(line.arrow), line.stairs_to else -1))
+}
+
+const preamble = """
+  Each arrow is as seen by someone who stands facing the sign: ↑ is ahead and ↓ is behind them.
+  A sign that faces aft is read by people who are looking forward.
+  A square is given as x,y. x grows toward the bow, and y toward starboard.
+  """
+
+// Every sign, deck by deck from the bottom up, and on each deck from the stern to the bow.
+pub fn schedule(plan: Ship, found: Survey) -> Text {
+  var text =
+    "{found.signage.signs.size.with_noun("sign", "signs")}. {found.summary()}.\n{preamble}\n"
+  for _, written in found.signage.signs {
+    node = found.signage.chart.walkways.nodes[written.node]
+    line_count = node.square.signs.get(written.facing) else panic("a sign that's written is hung")
+    text.add("\n{plan.decks[node.spot.deck].name}, square {node.spot.point}, ")
+    text.add("facing {written.facing.toward}, holds {line_count.with_noun("line", "lines")}")
+    text.add(if written.lines.is_empty() { ", blank\n" } else { ":\n" })
+    for line in in_reading_order(written) {
+      text.add("  {line_text(plan, found, written.node, line)}\n")
+    }
+  }
+
+  text
+}
