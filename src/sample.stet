@@ -6,7 +6,7 @@ import ./ship { Ship, Spot }
 const corridors: [(Spot, Str)] = [
   (at(0, 1, 2), "fffffffffffssssaaaaaaaaaaapppp"),
   (at(0, 6, 0), "ssssss"),
-  (at(0, 12, 4), "ff"),
+  (at(0, 12, 4), "f"),
   (at(1, 1, 4), "fffff"),
   (at(1, 6, 4), "ppfffffssff"),
   (at(1, 6, 4), "ssfffffpp"),
