@@ -1,12 +1,13 @@
 // What the screen shows, and what each key does.
 import extra/term_ui as ui
 import extra/tui { Style }
-import ./app { App }
+import ./app { App, Fitting }
 import ./compass { Side }
 import ./deck_map
 import ./details
 
 const details_width = 34
+const prompt_style = Style { color: :cyan, bold: true }
 
 // This runs again after every key or timer, so change the state only inside a handler, such as
 // `if ui.is_pressed(…)` or `if ui.every(…)`.
@@ -24,8 +25,16 @@ pub fn show(edit state: App) {
   })
 
   status_line(state)
-  ui.text("arrows move  [ ] deck  n next gap  q quit", style: Style { dim: true })
-  editing_keys(edit state)
+  match state.mode {
+    :editing | :drawing => editing_keys(edit state)
+    :asking_side(fitting) => side_question(edit state, fitting)
+  }
+}
+
+// The keys that matter most now. It always takes two rows, so that the map stays still.
+fn hints(first: Str, second: Str, style: Style = Style { dim: true }) {
+  ui.label(first, style: style)
+  ui.label(second, style: Style { dim: true })
 }
 
 fn map_panel(edit state: App) {
@@ -76,10 +85,44 @@ fn pressed_side() -> Side? {
 fn is_typed(char: Char) -> Bool { ui.is_pressed(:char(char)) }
 
 fn editing_keys(edit state: App) {
+  is_drawing = state.mode is :drawing
+  if is_drawing {
+    hints("Drawing: the arrows lay a corridor.", "Space stop  u undo", prompt_style)
+  } else {
+    hints("Space draw  < > stairs  x erase  [ ] deck", "n next gap  u undo  q quit")
+  }
+
   if pressed_side() is some(side) { state.move(side) }
   if is_typed(']') or ui.is_pressed(:page_up) { state.change_deck(:up) }
   if is_typed('[') or ui.is_pressed(:page_down) { state.change_deck(:down) }
+  if is_typed(' ') {
+    state.mode = if is_drawing { :editing } else { :drawing }
+  }
+
+  if ui.is_pressed(:escape) { state.mode = :editing }
+  if is_typed('>') { state.ask_side(:stairs(:up)) }
+  if is_typed('<') { state.ask_side(:stairs(:down)) }
+  if is_typed('c') { state.ask_side(:wall) }
+  if is_typed('x') or ui.is_pressed(:delete) { state.erase() }
   if ui.is_pressed(:tab) { state.choose_next_sign() }
   if is_typed('n') { state.go_to_next_gap() }
+  if is_typed('u') { state.undo() }
+  if is_typed('U') { state.redo() }
   if is_typed('q') { ui.quit() }
+}
+
+fn side_question(edit state: App, fitting: Fitting) {
+  question = match fitting {
+    :stairs(flight) => "Which side of this square are the stairs {flight.name} on?"
+    :wall => "Which side's corridor or stairs should be cut?"
+  }
+
+  hints(
+    question,
+    "← aft  → forward  ↑ port  ↓ starboard  Enter {state.side.toward}  Esc cancel",
+    prompt_style,
+  )
+  if pressed_side() is some(side) { state.fit(fitting, side) }
+  if ui.is_pressed(:enter) { state.fit(fitting, state.side) }
+  if ui.is_pressed(:escape) { state.mode = :editing }
 }
