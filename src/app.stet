@@ -1,9 +1,10 @@
 // The editor's state, and what its commands do. This module doesn't draw anything.
+import unicode
 import ./compass { Side }
-import ./deck { Point, Square }
+import ./deck { Name, Point, Square, Start }
 import ./deck_map { Viewport }
 import ./draft { Draft }
-import ./ship { Change, Flight, Ship, Spot }
+import ./ship { Change, Flight, Importance, Ship, Spot }
 
 // What the keys are for at the moment.
 pub type Mode =
@@ -11,9 +12,12 @@ pub type Mode =
   // Moving draws a corridor.
   | drawing
   | asking_side(Fitting)
+  | asking_name(Subject)
 
 // What's waiting to be told which side of the square it's for.
-pub type Fitting = stairs(Flight) | wall
+pub type Fitting = stairs(Flight) | wall | start(Name)
+
+pub type Subject = destination | start | this_deck | new_deck(Flight)
 
 pub type App {
   pub readonly draft: Draft,
@@ -22,6 +26,7 @@ pub type App {
   pub readonly side: Side = :aft,
   pub mode: Mode = :editing,
   pub viewport: Viewport = Viewport {},
+  pub typed_name: Text = "",
   // This is shown until the next key.
   pub notice: Text = "",
 }
@@ -66,7 +71,7 @@ pub fn App.erase(edit self) { _ = @revise([:clear(@cursor)]) }
 pub fn App.ask_side(edit self, fitting: Fitting) {
   if fitting is :stairs(flight) {
     if not 0 <= @cursor.deck + flight.decks_up < @draft.plan.decks.size {
-      @notice = "There's no deck to go {flight.name} to."
+      @notice = "There's no deck to go {flight.name} to. A adds one above, and B one below."
       return
     }
 
@@ -85,6 +90,88 @@ pub fn App.fit(edit self, fitting: Fitting, side: Side) {
   match fitting {
     :stairs(flight) => if @revise([:draw_stairs(@cursor, side, flight)]) { @change_deck(flight) }
     :wall => _ = @revise([:wall_off(@cursor, side)])
+    :start(name) => _ = @revise([:set_start(@cursor, Start { name, looking: side })])
+  }
+}
+
+pub fn App.ask_name(edit self, subject: Subject) {
+  square = @square()
+  @mode = :asking_name(subject)
+  @typed_name = match subject {
+    :destination => square.destination else ""
+    :start => square.start?.name else square.destination else ""
+    :this_deck => @draft.plan.decks[@cursor.deck].name
+    :new_deck(_) => ""
+  }
+}
+
+// A blank name removes a destination or a start. If the name is refused, the question stays open.
+pub fn App.accept_name(edit self, subject: Subject) {
+  typed = unicode.trim(@typed_name)
+  name = Name.of(typed)
+  if name is none and not typed.is_empty() {
+    @notice = "A name can't have control characters in it."
+    return
+  }
+
+  is_accepted = match (subject, name) {
+    (:destination, _) => @name_destination(name)
+    (:start, none) => @revise([:set_start(@cursor, none)])
+    (:start, some(given)) => {
+      @side = @square().start?.looking else @square().exits.sides().first() else :fore
+      @mode = :asking_side(:start(given))
+      return
+    }
+    (:this_deck, some(given)) => @revise([:rename_deck(@cursor.deck, given)])
+    (:new_deck(flight), some(given)) => @add_deck(flight, given)
+    (:this_deck | :new_deck(_), none) => {
+      @notice = "A deck needs a name."
+      false
+    }
+  }
+
+  if is_accepted { @mode = :editing }
+}
+
+// A destination that's renamed keeps its importance, unless the new name has one of its own.
+fn App.name_destination(edit self, name: Name?) -> Bool {
+  var changes: List<Change> = [:set_destination(@cursor, name)]
+  if name is some(given) and @square().destination is some(former) {
+    importance = @draft.plan.importance_of(former)
+    is_new = @draft.survey.signage.chart.destinations.all(other => {
+      unicode.name_key(other.name) != unicode.name_key(given)
+    })
+
+    if is_new and importance is not :normal { changes.push(:set_importance(given, importance)) }
+  }
+
+  @revise(changes)
+}
+
+pub fn App.cycle_importance(edit self) {
+  name = @square().destination else {
+    @notice = "There's no destination here. d adds one."
+    return
+  }
+
+  next = Importance.all[(Int(@draft.plan.importance_of(name)) + 1) % Importance.all.size]
+  if @revise([:set_importance(name, next)]) {
+    @notice = "{name} is {next.name}, so each walk to it counts as {next.weight} on a sign."
+  }
+}
+
+fn App.add_deck(edit self, flight: Flight, name: Name) -> Bool {
+  level = if flight is :up { @cursor.deck + 1 } else { @cursor.deck }
+  is_added = @revise([:insert_deck(level, name)])
+  if is_added { @cursor.deck = level }
+  is_added
+}
+
+pub fn App.remove_deck(edit self) {
+  name = @draft.plan.decks[@cursor.deck].name
+  if @revise([:remove_deck(@cursor.deck)]) {
+    @go_near(@cursor)
+    @notice = "Removed {name}. u brings it back."
   }
 }
 

@@ -1,7 +1,7 @@
 // What the screen shows, and what each key does.
 import extra/term_ui as ui
 import extra/tui { Style }
-import ./app { App, Fitting }
+import ./app { App, Fitting, Subject }
 import ./compass { Side }
 import ./deck_map
 import ./details
@@ -28,6 +28,7 @@ pub fn show(edit state: App) {
   match state.mode {
     :editing | :drawing => editing_keys(edit state)
     :asking_side(fitting) => side_question(edit state, fitting)
+    :asking_name(subject) => name_question(edit state, subject)
   }
 }
 
@@ -89,7 +90,10 @@ fn editing_keys(edit state: App) {
   if is_drawing {
     hints("Drawing: the arrows lay a corridor.", "Space stop  u undo", prompt_style)
   } else {
-    hints("Space draw  < > stairs  x erase  [ ] deck", "n next gap  u undo  q quit")
+    hints(
+      "Space draw  < > stairs  d destination  o start  x erase  [ ] deck",
+      "n next gap  u undo  q quit",
+    )
   }
 
   if pressed_side() is some(side) { state.move(side) }
@@ -104,6 +108,13 @@ fn editing_keys(edit state: App) {
   if is_typed('<') { state.ask_side(:stairs(:down)) }
   if is_typed('c') { state.ask_side(:wall) }
   if is_typed('x') or ui.is_pressed(:delete) { state.erase() }
+  if is_typed('d') { state.ask_name(:destination) }
+  if is_typed('i') { state.cycle_importance() }
+  if is_typed('o') { state.ask_name(:start) }
+  if is_typed('A') { state.ask_name(:new_deck(:up)) }
+  if is_typed('B') { state.ask_name(:new_deck(:down)) }
+  if is_typed('R') { state.ask_name(:this_deck) }
+  if is_typed('X') { state.remove_deck() }
   if ui.is_pressed(:tab) { state.choose_next_sign() }
   if is_typed('n') { state.go_to_next_gap() }
   if is_typed('u') { state.undo() }
@@ -115,6 +126,7 @@ fn side_question(edit state: App, fitting: Fitting) {
   question = match fitting {
     :stairs(flight) => "Which side of this square are the stairs {flight.name} on?"
     :wall => "Which side's corridor or stairs should be cut?"
+    :start(name) => "Which way is a stranger looking as they set out from {name}?"
   }
 
   hints(
@@ -125,4 +137,20 @@ fn side_question(edit state: App, fitting: Fitting) {
   if pressed_side() is some(side) { state.fit(fitting, side) }
   if ui.is_pressed(:enter) { state.fit(fitting, state.side) }
   if ui.is_pressed(:escape) { state.mode = :editing }
+}
+
+table name_title(subject: Subject) -> Str {
+  :destination     => "Destination (leave it blank to remove it)"
+  :start           => "Starting point (leave it blank to remove it)"
+  :this_deck       => "This deck's name"
+  :new_deck(:up)   => "New deck above"
+  :new_deck(:down) => "New deck below"
+}
+
+fn name_question(edit state: App, subject: Subject) {
+  hints("Type a name.", "Enter accept  Ctrl-U clear  Esc cancel", prompt_style)
+  ui.dialog("name", name_title(subject), () => {
+    if ui.text_input("name", edit state.typed_name) { state.accept_name(subject) }
+    if ui.is_pressed(:escape) { state.mode = :editing }
+  })
 }

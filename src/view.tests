@@ -81,6 +81,38 @@ test "undo takes the cursor to what it puts back" {
   expect plan_after(crossroads(), "llxuU") == plan_after(crossroads(), "llx")
 }
 
+const clear_name = "\x15"
+
+test "a destination and a start are named, and a blank name removes them" {
+  (state, screen) = after(Ship.new(), "oGangway\rl ll d  Quiet room \r")
+  expect state.square().destination == "Quiet room"
+  expect screen.contains("1 of 1 walk guided all the way")
+  expect screen_after(state.draft.plan.value, "").contains("○ Gangway, looking forward")
+  expect screen_after(state.draft.plan.value, "o{clear_name}\r").contains("No walks yet")
+  expect screen_after(state.draft.plan.value, "lld{clear_name}\r").contains("No walks yet")
+}
+
+test "i changes a destination's importance, which it keeps when it's renamed" {
+  expect screen_after(crossroads(), "llki").contains("● Bar (busy)")
+  expect screen_after(crossroads(), "llkiid{clear_name}Pub\r").contains("● Pub (vital)")
+  expect plan_after(crossroads(), "llkiid{clear_name}Gym\r").importance_of("Gym") == :normal
+  expect plan_after(crossroads(), "llkiii").importance_of("Bar") == :normal
+}
+
+test "decks are added, renamed and removed" {
+  plan = plan_after(Ship.new(), "ALido\rBMain\r[R{clear_name}Hold\r")
+  expect plan.decks.map(deck => deck.name) == ["Hold", "Main", "Lido"]
+  expect screen_after(plan, "]]X").contains("Main (2 of 2)")
+  expect plan_after(plan, "]]XuUu") == plan
+  expect screen_after(plan, "XXX").contains("A ship needs at least one deck.")
+}
+
+test "a deck's name that's refused stays open, to be corrected" {
+  expect screen_after(Ship.new(), "Adeck 1\r").contains("Another deck has that name.")
+  expect screen_after(Ship.new(), "A\r").contains("A deck needs a name.")
+  expect screen_after(Ship.new(), "Adeck 1\r0\r").contains("deck 10 (2 of 2)")
+}
+
 test "a screen of any size can be drawn" (columns: u8, rows: u8) {
   var state = App.new(ferry()), session = ui.Session.new((Int(columns), Int(rows)))
   session.send_keys("n")
