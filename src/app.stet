@@ -1,7 +1,7 @@
 // The editor's state, and what its commands do. This module doesn't draw anything.
 import unicode
 import ./compass { Side }
-import ./deck { Name, Point, Square, Start }
+import ./deck { LineCount, Name, Point, Square, Start }
 import ./deck_map { Viewport }
 import ./draft { Draft }
 import ./ship { Change, Flight, Importance, Ship, Spot }
@@ -15,7 +15,7 @@ pub type Mode =
   | asking_name(Subject)
 
 // What's waiting to be told which side of the square it's for.
-pub type Fitting = stairs(Flight) | wall | start(Name)
+pub type Fitting = stairs(Flight) | wall | start(Name) | sign
 
 pub type Subject = destination | start | this_deck | new_deck(Flight)
 
@@ -24,6 +24,8 @@ pub type App {
   pub readonly cursor: Spot,
   // The side of the cursor's square that's of interest, such as the one that a chosen sign faces.
   pub readonly side: Side = :aft,
+  // A new sign holds as many lines as were last chosen.
+  line_count: LineCount = 4,
   pub mode: Mode = :editing,
   pub viewport: Viewport = Viewport {},
   pub typed_name: Text = "",
@@ -91,6 +93,11 @@ pub fn App.fit(edit self, fitting: Fitting, side: Side) {
     :stairs(flight) => if @revise([:draw_stairs(@cursor, side, flight)]) { @change_deck(flight) }
     :wall => _ = @revise([:wall_off(@cursor, side)])
     :start(name) => _ = @revise([:set_start(@cursor, Start { name, looking: side })])
+    :sign => if @square().signs.get(side) is none {
+      _ = @revise([:set_sign(@cursor, side, @line_count)])
+    } else {
+      @notice = "There's a sign facing {side.toward} already."
+    }
   }
 }
 
@@ -204,6 +211,40 @@ pub fn App.choose_next_sign(edit self) {
   @side = facings[(chosen + 1) % facings.size]
 }
 
+// The chosen sign's side and size. If there's no sign, the notice says so.
+fn App.sign_to_change(edit self) -> (Side, LineCount)? {
+  facing = @chosen_sign() else {
+    @notice = "There's no sign here. s hangs one."
+    return none
+  }
+
+  (facing, @square().signs.get(facing) else panic("the chosen sign is here"))
+}
+
+pub fn App.resize_sign(edit self, line_count: LineCount) {
+  (facing, _) = @sign_to_change() else return
+  if @revise([:set_sign(@cursor, facing, line_count)]) { @line_count = line_count }
+}
+
+// Turns it clockwise, to the next side that has no sign.
+pub fn App.rotate_sign(edit self) {
+  (facing, line_count) = @sign_to_change() else return
+  clockwise = [facing.turned(:right), facing.opposite(), facing.turned(:left)]
+  free = clockwise.first_where(side => @square().signs.get(side) is none) else {
+    @notice = "There's a sign facing each way already."
+    return
+  }
+
+  if @revise([:set_sign(@cursor, facing, none), :set_sign(@cursor, free, line_count)]) {
+    @side = free
+  }
+}
+
+pub fn App.take_sign_down(edit self) {
+  (facing, _) = @sign_to_change() else return
+  _ = @revise([:set_sign(@cursor, facing, none)])
+}
+
 // Goes to the worst gap, or to the next one if the cursor is at one already.
 pub fn App.go_to_next_gap(edit self) {
   gaps = @draft.survey.gaps
@@ -215,5 +256,11 @@ pub fn App.go_to_next_gap(edit self) {
   current = gaps.find_where(gap => gap.spot == @cursor and gap.from == @side)
   index = if current is some(last) { (last + 1) % gaps.size } else { 0 }
   (@cursor, @side) = (gaps[index].spot, gaps[index].from)
-  @notice = "Gap {index + 1} of {gaps.size}. They need a sign facing {@side.toward}."
+  remedy = if gaps[index].lapse is :sign_is_full {
+    "A digit sets how many lines the sign holds."
+  } else {
+    "s and then Enter hangs a sign facing {@side.toward}."
+  }
+
+  @notice = "Gap {index + 1} of {gaps.size}. {remedy}"
 }

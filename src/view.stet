@@ -7,6 +7,7 @@ import ./deck_map
 import ./details
 
 const details_width = 34
+const general_hints = "n next gap  u undo  q quit"
 const prompt_style = Style { color: :cyan, bold: true }
 
 // This runs again after every key or timer, so change the state only inside a handler, such as
@@ -89,10 +90,12 @@ fn editing_keys(edit state: App) {
   is_drawing = state.mode is :drawing
   if is_drawing {
     hints("Drawing: the arrows lay a corridor.", "Space stop  u undo", prompt_style)
+  } else if state.chosen_sign() is not none {
+    hints("1-9 lines  r rotate  t take down  Tab next sign  s another sign", general_hints)
   } else {
     hints(
-      "Space draw  < > stairs  d destination  o start  x erase  [ ] deck",
-      "n next gap  u undo  q quit",
+      "Space draw  < > stairs  d destination  o start  s sign  x erase  [ ] deck",
+      general_hints,
     )
   }
 
@@ -115,11 +118,21 @@ fn editing_keys(edit state: App) {
   if is_typed('B') { state.ask_name(:new_deck(:down)) }
   if is_typed('R') { state.ask_name(:this_deck) }
   if is_typed('X') { state.remove_deck() }
-  if ui.is_pressed(:tab) { state.choose_next_sign() }
+  sign_keys(edit state)
   if is_typed('n') { state.go_to_next_gap() }
   if is_typed('u') { state.undo() }
   if is_typed('U') { state.redo() }
   if is_typed('q') { ui.quit() }
+}
+
+fn sign_keys(edit state: App) {
+  if is_typed('s') { state.ask_side(:sign) }
+  if is_typed('r') { state.rotate_sign() }
+  if is_typed('t') { state.take_sign_down() }
+  if ui.is_pressed(:tab) { state.choose_next_sign() }
+  for line_count in 1..=9 {
+    if is_typed(Char(u8('0') + u8(line_count))) { state.resize_sign(line_count) }
+  }
 }
 
 fn side_question(edit state: App, fitting: Fitting) {
@@ -127,6 +140,7 @@ fn side_question(edit state: App, fitting: Fitting) {
     :stairs(flight) => "Which side of this square are the stairs {flight.name} on?"
     :wall => "Which side's corridor or stairs should be cut?"
     :start(name) => "Which way is a stranger looking as they set out from {name}?"
+    :sign => "Which way does the sign face? Point toward where its readers come from."
   }
 
   hints(

@@ -1,4 +1,5 @@
 // A Session runs the view with no terminal.
+import ./compass { BySide }
 import ./sample { draw, ferry }
 import ./ship { Ship }
 import ./sketch { at, crossroads, empty_ship }
@@ -111,6 +112,25 @@ test "a deck's name that's refused stays open, to be corrected" {
   expect screen_after(Ship.new(), "Adeck 1\r").contains("Another deck has that name.")
   expect screen_after(Ship.new(), "A\r").contains("A deck needs a name.")
   expect screen_after(Ship.new(), "Adeck 1\r0\r").contains("deck 10 (2 of 2)")
+}
+
+test "a sign that's hung at a gap closes it" {
+  expect screen_after(crossroads(), "ns\r").contains("3 of 3 walks guided all the way")
+  expect screen_after(crossroads(), "nsl").contains("0 of 3 walks guided all the way")
+  expect screen_after(crossroads(), "ns\rn").contains("Nobody is left guessing.")
+}
+
+test "a digit sets a sign's size, and the next sign's, but hanging it again doesn't" {
+  expect screen_after(crossroads(), "nsh2").contains("2 of 3 walks guided")
+  expect after(crossroads(), "nsh2sk5sh").0.square().signs == BySide { aft: 2, port: 5 }
+  expect after(crossroads(), "nsh2sk").0.square().signs == BySide { aft: 2, port: 2 }
+  expect screen_after(crossroads(), "2").contains("There's no sign here.")
+}
+
+test "r turns a sign past the others, and t takes it down" {
+  expect after(crossroads(), "nsk1sh2r").0.square().signs == BySide { fore: 2, port: 1 }
+  expect screen_after(crossroads(), "nshsjskslr").contains("facing each way already")
+  expect plan_after(crossroads(), "nshrt") == crossroads()
 }
 
 test "a screen of any size can be drawn" (columns: u8, rows: u8) {
