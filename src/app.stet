@@ -1,10 +1,13 @@
 // The editor's state, and what its commands do. This module doesn't draw anything.
 import unicode
+import ./chart
 import ./compass { Side }
 import ./deck { LineCount, Name, Point, Square, Start }
 import ./deck_map { Viewport }
 import ./draft { Draft }
 import ./ship { Change, Flight, Importance, Ship, Spot }
+import ./stranger { Step }
+import ./survey { Journey }
 
 // What the keys are for at the moment.
 pub type Mode =
@@ -13,6 +16,12 @@ pub type Mode =
   | drawing
   | asking_side(Fitting)
   | asking_name(Subject)
+  | listing_walks
+  | touring(Tour)
+
+// A walk that's being watched. The plan can't be changed meanwhile.
+pub data Tour { journey: Journey, steps: List<Step>, taken: Size }
+  where 0 < steps.size, taken <= steps.size
 
 // What's waiting to be told which side of the square it's for.
 pub type Fitting = stairs(Flight) | wall | start(Name) | sign
@@ -28,6 +37,7 @@ pub type App {
   line_count: LineCount = 4,
   pub mode: Mode = :editing,
   pub viewport: Viewport = Viewport {},
+  pub chosen_walk: Size = 0,
   pub typed_name: Text = "",
   // This is shown until the next key.
   pub notice: Text = "",
@@ -263,4 +273,47 @@ pub fn App.go_to_next_gap(edit self) {
   }
 
   @notice = "Gap {index + 1} of {gaps.size}. {remedy}"
+}
+
+pub fn App.list_walks(edit self) {
+  if @draft.survey.journeys.is_empty() {
+    @notice = "A walk needs a starting point (o), and a destination somewhere else (d)."
+  } else {
+    @mode = :listing_walks
+  }
+}
+
+pub fn App.begin_tour(edit self) {
+  journey = @draft.survey.journeys[@chosen_walk]
+  signs = @draft.survey.signage
+  steps = stranger.walk(signs, signs.chart.origins[journey.origin], journey.destination)
+  if steps.is_empty() {
+    @notice = "No corridors or stairs join those two."
+  } else {
+    @show_tour(Tour { journey, steps, taken: 0 })
+  }
+}
+
+// Moves the stranger by one step. It stops at the ends of the walk.
+pub fn App.step_tour(edit self, tour: Tour, change: Int) {
+  @show_tour(Tour { ..tour, taken: (tour.taken + change).clamp(0, tour.steps.size) })
+}
+
+// Moves the stranger on to their next sign, guess or flight of stairs, or else to the end.
+pub fn App.skip_tour(edit self, tour: Tour) {
+  if tour.taken == tour.steps.size { return }
+
+  later = tour.steps[tour.taken + 1..]
+  plain_steps =
+    later.find_where(step => step.cue is not :only_way or step.way.stairs_to is not none)
+  @step_tour(tour, 1 + (plain_steps else later.size))
+}
+
+// The cursor goes with the stranger, so that a sign can be hung for them straight afterward.
+fn App.show_tour(edit self, take tour: Tour) {
+  stance =
+    tour.steps.get(tour.taken)?.stance else chart.stance_after(tour.steps[tour.taken - 1].way)
+  @cursor = @draft.survey.signage.chart.walkways.nodes[stance.node].spot
+  @side = stance.looking.opposite()
+  @mode = :touring(tour)
 }

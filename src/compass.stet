@@ -13,11 +13,11 @@ pub table Side | dx: Int | dy: Int | toward: Str {
 pub Side is Json
 
 // They're in the order that a sign lists them. `awkwardness` settles a tie between two ways.
-pub table Arrow | glyph: Str | words: Str   | quarter_turns: Int | awkwardness: Int {
-  ahead         | "↑"        | "ahead"      | 0                  | 0
-  left          | "←"        | "left"       | 3                  | 1
-  right         | "→"        | "right"      | 1                  | 1
-  back          | "↓"        | "behind you" | 2                  | 2
+pub table Arrow | glyph: Str | words: Str | quarter_turns: Int | awkwardness: Int {
+  ahead         | "↑"        | "ahead"    | 0                  | 0
+  left          | "←"        | "left"     | 3                  | 1
+  right         | "→"        | "right"    | 1                  | 1
+  back          | "↓"        | "back"     | 2                  | 2
 }
 
 // Where someone who was looking this way is looking, once they've turned as the arrow says.

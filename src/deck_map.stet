@@ -4,6 +4,7 @@ import extra/tui { Frame, Style }
 import ./compass { Side }
 import ./deck { Point, Square }
 import ./ship { Ship, Spot }
+import ./stranger { Step }
 import ./survey { Survey }
 
 // A square is a cell in the middle of this many, with an arm toward each of its neighbors.
@@ -67,7 +68,15 @@ fn shifted(cell: Cell, side: Side, distance: Int = 1) -> Cell {
   (cell.0 + side.dx * distance, cell.1 + side.dy * distance)
 }
 
-pub fn draw(edit frame: Frame, viewport: Viewport, plan: Ship, found: Survey, cursor: Spot) {
+// If there's a `walk`, its route is picked out, and the cursor is its stranger.
+pub fn draw(
+  edit frame: Frame,
+  viewport: Viewport,
+  plan: Ship,
+  found: Survey,
+  cursor: Spot,
+  walk: [Step] = [],
+) {
   squares = plan.decks[cursor.deck].squares
   var sheet = Sheet { viewport, columns: frame.columns, rows: frame.rows }
   for point, square in squares { sheet.mark_floor(viewport.cell(point), square) }
@@ -87,7 +96,13 @@ pub fn draw(edit frame: Frame, viewport: Viewport, plan: Ship, found: Survey, cu
 
   for point, square in squares { sheet.write_names(edit frame, viewport.cell(point), square) }
 
+  for step in walk {
+    spot = found.signage.chart.walkways.nodes[step.stance.node].spot
+    if spot.deck == cursor.deck { sheet.pick_out(viewport.cell(spot.point), step.way.side) }
+  }
+
   here = viewport.cell(cursor.point)
+  if not walk.is_empty() { sheet.mark(here, "@", start_style) }
   under = sheet.marks.get(here) else Mark { glyph: " ", style: Style {} }
   sheet.mark(here, under.glyph, Style { ..under.style, reverse: true })
   for (column, row), mark in sheet.marks { frame.put(column, row, mark.glyph, mark.style) }
@@ -125,6 +140,14 @@ fn Sheet.mark_fittings(edit self, point: Point, square: Square, squares: Map<Poi
       and squares.get(next) is some(neighbor)
       and neighbor.signs.get(facing.opposite()) is not none
     @mark(shifted(middle, facing), if is_shared { "↕" } else { sign_glyph(facing) }, sign_style)
+  }
+}
+
+// Colors the way from the middle of a square to the edge of the next.
+fn Sheet.pick_out(edit self, middle: Cell, side: Side) {
+  for distance in 0..if side.dx != 0 { square_width } else { square_height } {
+    edit mark = @marks.get(shifted(middle, side, distance)) else continue
+    if mark.style.color is :usual { mark.style = start_style }
   }
 }
 

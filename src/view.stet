@@ -1,13 +1,14 @@
 // What the screen shows, and what each key does.
 import extra/term_ui as ui
 import extra/tui { Style }
-import ./app { App, Fitting, Subject }
+import ./app { App, Fitting, Subject, Tour }
 import ./compass { Side }
 import ./deck_map
 import ./details
+import ./walk_view
 
 const details_width = 34
-const general_hints = "n next gap  u undo  q quit"
+const general_hints = "n next gap  w walks  u undo  q quit"
 const prompt_style = Style { color: :cyan, bold: true }
 
 // This runs again after every key or timer, so change the state only inside a handler, such as
@@ -18,18 +19,28 @@ pub fn show(edit state: App) {
     false
   })
 
-  ui.row(height: :fill, () => {
-    map_panel(edit state)
-    ui.panel("Square {state.cursor.point}", width: :fixed(details_width), gap: 1, () => {
-      details.show(state)
+  if state.mode is :listing_walks {
+    ui.panel("Walks", height: :fill, () => state.chosen_walk = walk_view.list(state))
+  } else {
+    ui.row(height: :fill, () => {
+      map_panel(edit state)
+      ui.panel("Square {state.cursor.point}", width: :fixed(details_width), gap: 1, () => {
+        if state.mode is :touring(tour) {
+          walk_view.story(state, tour)
+        } else {
+          details.show(state)
+        }
+      })
     })
-  })
+  }
 
   status_line(state)
   match state.mode {
     :editing | :drawing => editing_keys(edit state)
     :asking_side(fitting) => side_question(edit state, fitting)
     :asking_name(subject) => name_question(edit state, subject)
+    :listing_walks => walk_list_keys(edit state)
+    :touring(tour) => tour_keys(edit state, tour)
   }
 }
 
@@ -55,6 +66,7 @@ fn map_panel(edit state: App) {
         state.draft.plan.value,
         state.draft.survey.value,
         state.cursor,
+        if state.mode is :touring(tour) { tour.steps[..] } else { [] },
       )
     })
   }))
@@ -120,6 +132,7 @@ fn editing_keys(edit state: App) {
   if is_typed('X') { state.remove_deck() }
   sign_keys(edit state)
   if is_typed('n') { state.go_to_next_gap() }
+  if is_typed('w') { state.list_walks() }
   if is_typed('u') { state.undo() }
   if is_typed('U') { state.redo() }
   if is_typed('q') { ui.quit() }
@@ -167,4 +180,22 @@ fn name_question(edit state: App, subject: Subject) {
     if ui.text_input("name", edit state.typed_name) { state.accept_name(subject) }
     if ui.is_pressed(:escape) { state.mode = :editing }
   })
+}
+
+fn walk_list_keys(edit state: App) {
+  hints("↑ ↓ choose  Enter watch the walk", "Esc back to the map")
+  if ui.is_pressed(:enter) { state.begin_tour() }
+  if ui.is_pressed(:escape) or is_typed('w') or is_typed('q') { state.mode = :editing }
+}
+
+fn tour_keys(edit state: App, tour: Tour) {
+  hints(
+    "Space on to the next sign or guess  → one step  ← one step back",
+    "w walks  Esc edit from here",
+  )
+  if is_typed(' ') or ui.is_pressed(:enter) { state.skip_tour(tour) }
+  if ui.is_pressed(:right) or is_typed('l') { state.step_tour(tour, 1) }
+  if ui.is_pressed(:left) or is_typed('h') { state.step_tour(tour, -1) }
+  if is_typed('w') { state.list_walks() }
+  if ui.is_pressed(:escape) or is_typed('q') { state.mode = :editing }
 }

@@ -133,6 +133,39 @@ test "r turns a sign past the others, and t takes it down" {
   expect plan_after(crossroads(), "nshrt") == crossroads()
 }
 
+test "the list of walks says how each one goes" {
+  rows = screen_after(crossroads(), "nsh2w").lines().map(line => line.words().list().join(" "))
+  expect rows.any(row => row.contains("Gangway Bar guided"))
+  expect rows.any(row => row.contains("Gangway Spa 1 guess"))
+  expect screen_after(crossroads(), "nxw\r").contains("No corridors or stairs join those two.")
+  expect screen_after(Ship.new(), "w").contains("A walk needs a starting point")
+}
+
+test "a walk is watched from its start to its end" {
+  expect screen_after(crossroads(), "w\rh").contains("Looking forward, with 3 to go.")
+  expect screen_after(crossroads(), "w\rl").contains("The only way on is ahead.")
+  expect screen_after(crossroads(), "w\r ").contains("They have to guess")
+  expect screen_after(crossroads(), "nshw\r ").contains("The sign says to go left.")
+  (state, screen) = after(crossroads(), "w\r    l")
+  expect state.cursor == at(0, -1) and screen.contains("They've arrived.")
+}
+
+test "leaving a walk at a guess readies the sign that it needs" {
+  expect screen_after(crossroads(), "w\r \x1bs\r").contains("3 of 3 walks guided")
+}
+
+test "no keys can break the editor, or the plan that it would save" (choices: List<u8>) {
+  var state = App.new(ferry()), session = ui.Session.new((80, 24))
+  _ = render(edit session, edit state)
+  for choice in choices {
+    events = session.active_events() + [:key(:char('z'), :plain), :key(:enter, :plain)]
+    session.send_event(events[choice % events.size])
+    _ = render(edit session, edit state)
+  }
+
+  expect Ship.from_json(state.draft.plan.to_json()) == state.draft.plan.value
+}
+
 test "a screen of any size can be drawn" (columns: u8, rows: u8) {
   var state = App.new(ferry()), session = ui.Session.new((Int(columns), Int(rows)))
   session.send_keys("n")
