@@ -39,6 +39,8 @@ pub type App {
   pub viewport: Viewport = Viewport {},
   pub chosen_walk: Size = 0,
   pub typed_name: Text = "",
+  // Why the plan couldn't be saved. This is shown until it has been.
+  pub save_failure: Text? = none,
   // This is shown until the next key.
   pub notice: Text = "",
 }

@@ -11,6 +11,8 @@ data Revision { changes: List<Change>, cursor: Spot }
 pub type Draft {
   pub readonly plan: Frozen<Ship>,
   pub readonly survey: Frozen<Survey>,
+  // This goes up whenever the plan changes.
+  pub readonly version: Size = 0,
   original: Frozen<Ship>,
   done: List<Frozen<Revision>> = [],
   undone: List<Frozen<Revision>> = [],
@@ -62,4 +64,5 @@ fn Draft.replay(edit self) {
 fn Draft.adopt(edit self, take plan: Ship) {
   @survey = Frozen.of(Survey.new(plan))
   @plan = Frozen.of(plan)
+  @version += 1
 }

@@ -1,30 +1,114 @@
-// signs
+// signs PLAN
 //
 // Places direction signs on a ship's deck plans, and finds where a passenger is left guessing.
 import cli
 import io
+import json
 import screen_io { ScreenIo }
+import system
 import terminal
 import extra/term_ui as ui
 import ./app { App }
+import ./plan_file { PlanFile }
 import ./sample
+import ./ship { Ship }
 import ./view
 
-// Shows the signs on a sample ferry.
-data Options is cli.Cli {}
+// Edits a ship's deck plans and direction signs. The file PLAN is made if it isn't there, and is
+// saved as you work.
+data Options {
+  plan: cli.File,
+  sample: Bool,  // start the new PLAN as a small ferry
+}
+
+Options is cli.Cli { plan as "PLAN" }
 
 // How long the program has to finish after a signal such as SIGTERM.
 const time_to_stop = 5s
+const save_delay = 500ms
 
 // With the mouse off, a sign's wording can be selected and copied.
 const screen_options = ui.Options { uses_mouse: false, uses_alt: false }
 
+data Failure { message: LogLine }
+
+// `saved_version` is the version of the draft that the file holds.
+type Editor { app: App, file: PlanFile, saved_version: Size = 0 }
+
+fn open(options: Options) -> (Ship, PlanFile) {
+  path = options.plan.path()
+  var file = PlanFile.open(path) catch e { fail Failure { message: "can't read the plan: {e}" } }
+  saved = file.plan() catch e {
+    reason: LogLine = match e {
+      json.Error(problem) => "{problem}"
+      ship.Flaw(flaw) => "{flaw}"
+    }
+
+    fail Failure { message: "{options.plan} isn't a valid plan: {reason}" }
+  }
+
+  if saved is some(plan) {
+    if options.sample {
+      fail Failure { message: "{options.plan} is there already, so leave out --sample" }
+    }
+
+    return (plan, file)
+  }
+
+  // A new plan is saved at once, so that nobody draws a ship before learning that it can't be.
+  plan = if options.sample { sample.ferry() } else { Ship.new() }
+  file.save(path, plan) catch e { fail Failure { message: "can't create the plan: {e}" } }
+  (plan, file)
+}
+
+fn Editor.is_saved(self) -> Bool { @saved_version == @app.draft.version }
+
+fn Editor.save(edit self, path: Path) {
+  @file.save(path, @app.draft.plan.value)
+  @saved_version = @app.draft.version
+  @app.save_failure = none
+}
+
+// A save that fails is tried again, and the user can work on meanwhile.
+fn Editor.autosave(edit self, path: Path) {
+  if not @is_saved() and ui.every("save", save_delay) {
+    @save(path) catch e {
+      @app.save_failure = if e.reason is :changed {
+        "another program changed the file. When you quit, your plan goes in unsaved-plans/."
+      } else {
+        "{e}"
+      }
+    }
+  }
+}
+
+fn Editor.save_or_rescue(edit self, path: Path) {
+  if @is_saved() { return }
+
+  @save(path) catch e {
+    copy_name = plan_file.rescue(@app.draft.plan.value) catch _ {
+      Console.print(@app.draft.plan.to_json())
+      fail Failure { message: "can't save the plan, so it's printed above: {e}" }
+    }
+
+    fail Failure {
+      message: "can't save the plan, so it's in {system.unquoted_line(copy_name)}: {e}",
+    }
+  }
+}
+
 // Takes over the terminal, runs the view until it ends, and then puts the terminal back.
-fn run_on_screen(edit app: App) -> ui.Ending {
+fn run_on_screen(edit editor: Editor, options: Options) -> ui.Ending {
+  path = options.plan.path()
   (ending, received) = terminal.full_screen(time_to_stop, screen => with ScreenIo = screen.io() {
-    ui.run(edit app, screen_options, (edit draft, edit provider) => with ui.View = edit provider {
-      view.show(edit draft)
-    })
+    ui.run(
+      edit editor,
+      screen_options,
+      (edit current, edit provider) => with ui.View = edit provider {
+        view.show(edit current.app)
+        current.autosave(path)
+      },
+    )
   })
 
   // If a signal stopped the program, it exits by that signal once main has returned.
@@ -32,16 +116,22 @@ fn run_on_screen(edit app: App) -> ui.Ending {
   ending
 }
 
-fn main() -> u8 {
-  _ = cli.read<Options>("signs") catch e { return cli.report(e) }
-  var app = App.new(sample.ferry())
-  ending = run_on_screen(edit app) catch e {
-    return io.report(1, "signs: can't use the terminal: {e}")
-  }
-
-  // Save the user's work however it ended, but act on what they chose only after a quit.
-  match ending {
+fn run(options: Options) -> u8 {
+  (plan, file) = open(options)
+  var editor = Editor { app: App.new(plan), file }
+  code: u8 = match run_on_screen(edit editor, options) {
     :quit => 0
     :interrupted => 130  // as a shell reports Ctrl-C
+  } catch e {
+    io.report(1, "signs: can't use the terminal: {e}")
   }
+
+  // The work is saved however the screen ended.
+  editor.save_or_rescue(options.plan.path())
+  code
+}
+
+fn main() -> u8 {
+  options = cli.read<Options>("signs") catch e { return cli.report(e) }
+  run(options) catch failure { io.report(1, "signs: {failure.message}") }
 }

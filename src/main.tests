@@ -1,38 +1,122 @@
-// These tests run the real main on a fake terminal. Time is simulated, so waiting takes no time.
-import sockets { FakeSignals }
-import system { FakeEnv, FakeLog, FakeStdin, FakeStdout }
-import unix { FakeTerminal }
-
-with Env = FakeEnv.new(),
-  Log = FakeLog.new(),
-  Signals = FakeSignals.new(),
-  Stdin = FakeStdin { input: [], stays_open: true },
-  Stdout, Console = FakeStdout.new(),
-  Terminal = FakeTerminal.new()
-
-test "q quits, and the terminal is put back" {
-  // If the q were lost, the program would rightly keep running.
-  run_as_written()
-  Stdin.after(1s, "n")
-  Stdin.after(2s, "q")
-  expect main() == 0 and Terminal.mode is :normal
-  expect Stdout.out.contains("Gangway")
+// These tests run the real main on a simulated machine. Waiting takes no time there.
+import extra/tui
+import server/scenarios {
+  HostProcess, main_host, becomes_true, read_file, run_command, start_command, write_file,
 }
 
-test "Ctrl-C isn't a success" {
-  run_as_written()
-  Stdin.after(1s, "\x03")
-  expect main() == 130
+fn screen(process: HostProcess) -> Text {
+  var pane = tui.Pane.new(80, 24, 0)
+  _ = pane.push(process.terminal_output().bytes)
+  pane.frame(0).text()
 }
 
-test "the terminal is put back after SIGTERM" {
-  run_as_written()  // If the signal were lost, the program would rightly keep running.
-  Signals.after(1s, :term)
-  _ = main()
-  expect Terminal.mode is :normal and Signals.exit_signal == :term
+// Types the keys, and waits for the screen to show the text.
+fn press(process: HostProcess, keys: Str, expected: Str) {
+  process.type_text(keys)
+  expect becomes_true(3s, () => screen(process).contains(expected))
 }
 
-test "it says so if there's no terminal" {
-  Terminal.attached = false
-  expect main() == 1 and Log.lines.any(line => line.contains("can't use the terminal"))
+fn start(arguments: Str) -> HostProcess {
+  process = start_command(arguments, has_terminal: true)
+  press(process, "", "Square")
+  process
+}
+
+fn deck_names(path: Str) -> List<Text> {
+  saved = Ship.from_json(read_file(path) else panic("there's no {path}")) catch _ {
+    panic("{path} is damaged")
+  }
+
+  saved.decks.map(deck => deck.name)
+}
+
+test "the plan is saved however the program ends, and is there the next time" with scenarios {
+  ending = each("q", "Ctrl-C", "SIGTERM", "SIGHUP")
+  scenarios.run(main, autostart: false, () => {
+    first = start("ship.json")
+    press(first, "ALido\r", "Lido (2 of 2)")
+    match ending {
+      "q" => first.type_text("q")
+      "Ctrl-C" => first.type_text("\x03")
+      "SIGTERM" => first.signal(:term)
+      else => first.signal(:hup)
+    }
+
+    code = match ending {
+      "q" => 0
+      "SIGTERM" => 143
+      "SIGHUP" => 129
+      else => 130
+    }
+
+    expect first.wait_for_exit(10s) == code
+    press(start("ship.json"), "]", "Lido (2 of 2)")
+  })
+}
+
+test "a change is saved within a second, with the program still running" with scenarios {
+  scenarios.run(main, autostart: false, () => {
+    press(start("ship.json"), "ALido\r", "Lido (2 of 2)")
+    expect becomes_true(1s, () => deck_names("ship.json") == ["Deck 1", "Lido"])
+  })
+}
+
+test "copies that edit one plan at the same time all keep their work" with scenarios {
+  scenarios.run(main, autostart: false, () => {
+    (first, second, third) = (start("ship.json"), start("ship.json"), start("ship.json"))
+    press(first, "ALido\r", "Lido (2 of 2)")
+    expect becomes_true(1s, () => deck_names("ship.json").size == 2)
+    press(second, "ASun\r", "Not saved: another program")
+    press(third, "ASky\r", "Not saved: another program")
+    for process in [second, third] {
+      process.type_text("q")
+      expect process.wait_for_exit(10s) == 1
+    }
+
+    expect deck_names("ship.json") == ["Deck 1", "Lido"]
+    expect deck_names("unsaved-plans/1.json") == ["Deck 1", "Sun"]
+    expect deck_names("unsaved-plans/2.json") == ["Deck 1", "Sky"]
+  })
+}
+
+test "a full disk is reported, and the plan is saved once there's room" with scenarios {
+  scenarios.run(main, autostart: false, () => {
+    process = start("ship.json")
+    main_host().edit_disk(disk => disk.free_bytes = 0)
+    press(process, "ALido\r", "Not saved")
+    main_host().edit_disk(disk => disk.free_bytes = 1_000_000)
+    expect becomes_true(2s, () => not screen(process).contains("Not saved"))
+    expect deck_names("ship.json") == ["Deck 1", "Lido"]
+  })
+}
+
+test "a plan that can't be saved anywhere is printed" with scenarios {
+  scenarios.run(main, autostart: false, () => {
+    process = start("ship.json")
+    main_host().edit_disk(disk => disk.free_bytes = 0)
+    process.type_text("ALido\rq")
+    expect process.wait_for_exit(10s) == 1
+    expect process.terminal_output().contains(`"name": "Lido"`)
+  })
+}
+
+test "a file that's damaged, or that --sample would replace, is left alone" with scenarios {
+  scenarios.run(main, autostart: false, () => {
+    write_file("notes.txt", "hello")
+    damaged = run_command("notes.txt")
+    expect damaged.exit_code == 1 and damaged.stderr.contains("isn't a valid plan")
+    expect read_file("notes.txt") == "hello"
+
+    write_file("ship.json", Ship.new().to_json())
+    expect run_command("ship.json --sample").stderr.contains("leave out --sample")
+    expect deck_names("ship.json") == ["Deck 1"]
+  })
+}
+
+test "it says so if there's no terminal, or nowhere to keep the plan" with scenarios {
+  scenarios.run(main, autostart: false, () => {
+    piped = run_command("ship.json")
+    expect piped.exit_code == 1 and piped.stderr.contains("can't use the terminal")
+    expect run_command("nowhere/ship.json").stderr.contains("can't create the plan")
+  })
 }

@@ -73,6 +73,10 @@ fn map_panel(edit state: App) {
 }
 
 fn status_line(state: App) {
+  if state.save_failure is some(reason) {
+    ui.text("Not saved: {reason}", style: Style { color: :red, bold: true })
+  }
+
   if state.notice.is_empty() {
     ui.label(state.draft.survey.summary(), style: Style { bold: true })
   } else {

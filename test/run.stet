@@ -25,13 +25,12 @@ fn main() {
     input_permit: exec.any_input(),
   }
 
-  // To pass arguments, write "{program} ARG" in place of `program`.
-  :started(child) = exec.start(program, options) else panic("it didn't start")
+  :started(child) = exec.start("{program} ship.json", options) else panic("it didn't start")
   terminal = Exec.stream(child, :input) else panic("it has no terminal")
   var screen = tui.Pane.new(80, 24, 0)
-  wait_for(terminal, edit screen, "Gangway")
-  terminal.add("n".bytes)
-  wait_for(terminal, edit screen, "Gap 1 of")
+  wait_for(terminal, edit screen, "No walks yet")
+  terminal.add("oGangway\rl ll dBar\r".bytes)
+  wait_for(terminal, edit screen, "1 of 1 walk guided")
   terminal.add("q".bytes)
 
   // Read to the end, since it can't end while the terminal's buffer is full.

@@ -1,0 +1,45 @@
+// Keeps a plan in its file.
+import file_changes { Snapshot }
+import io
+import ./ship { Ship }
+
+// What the file held when it was last read or written.
+pub type PlanFile { contents: Frozen<Snapshot> }
+
+pub fn PlanFile.open(path: Path) -> PlanFile {
+  PlanFile { contents: Frozen.of(file_changes.snapshot(path)) }
+}
+
+// Returns none if there was no such file, and fails as `Ship.from_json` does.
+pub fn PlanFile.plan(self) -> Ship? { Ship.from_json(try @contents.bytes) }
+
+// Fails with `:changed`, and writes nothing, if someone else has changed the file.
+pub fn PlanFile.save(edit self, path: Path, plan: Ship) {
+  bytes = plan.to_json().into_bytes()
+  @contents.value.replace_if_unchanged(path, bytes) catch e {
+    // A save can fail after its bytes are in place, and the next mustn't take them for someone
+    // else's.
+    current = file_changes.snapshot(path) catch _ { fail e }
+    if current.bytes == bytes { @contents = Frozen.of(current) }
+    fail e
+  }
+
+  @contents = Frozen.of(Snapshot { bytes })
+}
+
+// Saves a plan that its own file won't take under a name that's free, and returns that name.
+pub fn rescue(plan: Ship) -> Text {
+  io.make_folders("unsaved-plans")
+  var number = 0
+  loop {
+    number += 1
+    io.save_new(
+      "unsaved-plans/{number}.json",
+      plan.to_json(),
+    ) catch io.Error { reason: :exists, .. } {
+      continue
+    }
+
+    return "unsaved-plans/{number}.json"
+  }
+}

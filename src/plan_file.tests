@@ -1,0 +1,25 @@
+import system { FakeDisk }
+import ./sample { ferry }
+
+with Fs, Disk, FileInfo, FileControl = FakeDisk.new()
+
+test "a power cut during a save leaves the old plan or the new one" {
+  var file = PlanFile.open("ship.json")
+  file.save("ship.json", Ship.new())
+  Disk.power_loss_after = each(0..8)
+  var is_saved = true
+  file.save("ship.json", ferry()) catch _ { is_saved = false }
+  Disk.restart(each(0..4))
+  found = PlanFile.open("ship.json").plan()
+  expect found == ferry() or (found == Ship.new() and not is_saved)
+}
+
+test "a save that fails at any point doesn't stop the next one" {
+  var file = PlanFile.open("ship.json")
+  file.save("ship.json", Ship.new())
+  Fs.failing_changes = [each(0..8)]
+  file.save("ship.json", ferry()) catch _ {}
+  Fs.failing_changes = []
+  file.save("ship.json", Ship.new())
+  expect PlanFile.open("ship.json").plan() == Ship.new()
+}
