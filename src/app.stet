@@ -41,6 +41,8 @@ pub type App {
   pub typed_name: Text = "",
   // Why the plan couldn't be saved. This is shown until it has been.
   pub save_failure: Text? = none,
+  // The view sets this, and main does the export.
+  pub wants_export: Bool = false,
   // This is shown until the next key.
   pub notice: Text = "",
 }

@@ -12,13 +12,17 @@ import ./app { App }
 import ./plan_file { PlanFile }
 import ./sample
 import ./ship { Ship }
+import ./survey { Survey }
 import ./view
+import ./wording
 
 // Edits a ship's deck plans and direction signs. The file PLAN is made if it isn't there, and is
 // saved as you work.
 data Options {
   plan: cli.File,
-  sample: Bool,  // start the new PLAN as a small ferry
+  export: cli.File?,  // where the key e writes the signs' wording (default: signs.txt)
+  print: Bool,        // print the signs' wording, and don't open the editor
+  sample: Bool,       // start the new PLAN as a small ferry
 }
 
 Options is cli.Cli { plan as "PLAN" }
@@ -54,6 +58,8 @@ fn open(options: Options) -> (Ship, PlanFile) {
 
     return (plan, file)
   }
+
+  if options.print and not options.sample { fail Failure { message: "there's no {options.plan}" } }
 
   // A new plan is saved at once, so that nobody draws a ship before learning that it can't be.
   plan = if options.sample { sample.ferry() } else { Ship.new() }
@@ -97,6 +103,23 @@ fn Editor.save_or_rescue(edit self, path: Path) {
   }
 }
 
+// Returns what to tell the user.
+fn export(state: App, options: Options) -> Text {
+  path: Path = if options.export is some(file) { file.path() } else { "signs.txt" }
+  {
+    if io.is_same_file(path, options.plan.path()) {
+      return "Not exported: that would replace the plan. Name another file with --export."
+    }
+
+    io.save(path, wording.schedule(state.draft.plan.value, state.draft.survey.value))
+  } catch e {
+    return "Not exported: {e}"
+  }
+
+  count = state.draft.survey.signage.signs.size
+  "Wrote the wording of {count.with_noun("sign", "signs")} to {path.display()}."
+}
+
 // Takes over the terminal, runs the view until it ends, and then puts the terminal back.
 fn run_on_screen(edit editor: Editor, options: Options) -> ui.Ending {
   path = options.plan.path()
@@ -107,6 +130,9 @@ fn run_on_screen(edit editor: Editor, options: Options) -> ui.Ending {
       (edit current, edit provider) => with ui.View = edit provider {
         view.show(edit current.app)
         current.autosave(path)
+        if replace(edit current.app.wants_export, false) {
+          current.app.notice = export(current.app, options)
+        }
       },
     )
   })
@@ -118,6 +144,14 @@ fn run_on_screen(edit editor: Editor, options: Options) -> ui.Ending {
 
 fn run(options: Options) -> u8 {
   (plan, file) = open(options)
+  if options.print {
+    io.write_stdout(wording.schedule(plan, Survey.new(plan))) catch e {
+      fail Failure { message: "can't print the wording: {e}" }
+    }
+
+    return 0
+  }
+
   var editor = Editor { app: App.new(plan), file }
   code: u8 = match run_on_screen(edit editor, options) {
     :quit => 0

@@ -120,3 +120,30 @@ test "it says so if there's no terminal, or nowhere to keep the plan" with scena
     expect run_command("nowhere/ship.json").stderr.contains("can't create the plan")
   })
 }
+
+test "e exports what --print prints, with the latest change in it" with scenarios {
+  (arguments, exported) = each(("", "signs.txt"), ("--export out.txt", "out.txt"))
+  scenarios.run(main, autostart: false, () => {
+    process = start("ferry.json --sample {arguments}")
+    press(process, "ns\re", "Wrote the wording of 7 signs to {exported}.")
+    process.type_text("q")
+    expect process.wait_for_exit(10s) == 0
+    printed = run_command("ferry.json --print")
+    expect printed.exit_code == 0 and read_file(exported) == printed.stdout
+    expect printed.stdout.contains("Promenade, square 6,4, facing forward, holds 4 lines:")
+  })
+}
+
+test "an export never replaces the plan, and says if it fails" with scenarios {
+  scenarios.run(main, autostart: false, () => {
+    press(start("signs.txt"), "e", "would replace the plan")
+    press(start("signs.txt --export nowhere/out.txt"), "e", "Not exported")
+    expect deck_names("signs.txt") == ["Deck 1"]
+  })
+}
+
+test "--print doesn't make a plan that's missing" with scenarios {
+  scenarios.run(main, autostart: false, () => {
+    expect run_command("ship.json --print").exit_code == 1 and read_file("ship.json") is none
+  })
+}

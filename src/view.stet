@@ -8,7 +8,7 @@ import ./details
 import ./walk_view
 
 const details_width = 34
-const general_hints = "n next gap  w walks  u undo  q quit"
+const general_hints = "n next gap  w walks  e export  u undo  q quit"
 const prompt_style = Style { color: :cyan, bold: true }
 
 // This runs again after every key or timer, so change the state only inside a handler, such as
@@ -137,6 +137,7 @@ fn editing_keys(edit state: App) {
   sign_keys(edit state)
   if is_typed('n') { state.go_to_next_gap() }
   if is_typed('w') { state.list_walks() }
+  if is_typed('e') { state.wants_export = true }
   if is_typed('u') { state.undo() }
   if is_typed('U') { state.redo() }
   if is_typed('q') { ui.quit() }
