@@ -18,6 +18,7 @@ pub type Mode =
   | asking_name(Subject)
   | listing_walks
   | touring(Tour)
+  | reading_help
 
 // A walk that's being watched. The plan can't be changed meanwhile.
 pub data Tour { journey: Journey, steps: List<Step>, taken: Size }

@@ -5,10 +5,11 @@ import ./app { App, Fitting, Subject, Tour }
 import ./compass { Side }
 import ./deck_map
 import ./details
+import ./help
 import ./walk_view
 
 const details_width = 34
-const general_hints = "n next gap  w walks  e export  u undo  q quit"
+const general_hints = "n next gap  w walks  e export  u undo  ? help  q quit"
 const prompt_style = Style { color: :cyan, bold: true }
 
 // This runs again after every key or timer, so change the state only inside a handler, such as
@@ -19,7 +20,9 @@ pub fn show(edit state: App) {
     false
   })
 
-  if state.mode is :listing_walks {
+  if state.mode is :reading_help {
+    ui.panel("Help", height: :fill, () => help.show())
+  } else if state.mode is :listing_walks {
     ui.panel("Walks", height: :fill, () => state.chosen_walk = walk_view.list(state))
   } else {
     ui.row(height: :fill, () => {
@@ -41,6 +44,7 @@ pub fn show(edit state: App) {
     :asking_name(subject) => name_question(edit state, subject)
     :listing_walks => walk_list_keys(edit state)
     :touring(tour) => tour_keys(edit state, tour)
+    :reading_help => help_keys(edit state)
   }
 }
 
@@ -140,6 +144,7 @@ fn editing_keys(edit state: App) {
   if is_typed('e') { state.wants_export = true }
   if is_typed('u') { state.undo() }
   if is_typed('U') { state.redo() }
+  if is_typed('?') { state.mode = :reading_help }
   if is_typed('q') { ui.quit() }
 }
 
@@ -203,4 +208,9 @@ fn tour_keys(edit state: App, tour: Tour) {
   if ui.is_pressed(:left) or is_typed('h') { state.step_tour(tour, -1) }
   if is_typed('w') { state.list_walks() }
   if ui.is_pressed(:escape) or is_typed('q') { state.mode = :editing }
+}
+
+fn help_keys(edit state: App) {
+  hints("A stranger follows a corridor, but needs a sign at every junction.", "Esc back to the map")
+  if ui.is_pressed(:escape) or is_typed('?') or is_typed('q') { state.mode = :editing }
 }

@@ -154,6 +154,12 @@ test "leaving a walk at a guess readies the sign that it needs" {
   expect screen_after(crossroads(), "w\r \x1bs\r").contains("3 of 3 walks guided")
 }
 
+test "all of the help fits on a small terminal" {
+  screen = screen_after(ferry(), "?")
+  expect screen.contains("the next sign here") and not screen.contains("…")
+  expect screen_after(ferry(), "?\x1b").contains("Gangway")
+}
+
 test "no keys can break the editor, or the plan that it would save" (choices: List<u8>) {
   var state = App.new(ferry()), session = ui.Session.new((80, 24))
   _ = render(edit session, edit state)
