@@ -142,7 +142,7 @@ test "the list of walks says how each one goes" {
 }
 
 test "a walk is watched from its start to its end" {
-  expect screen_after(crossroads(), "w\rh").contains("Looking forward, with 3 to go.")
+  expect screen_after(crossroads(), "w\rh").contains("Looking forward, with 3 squares")
   expect screen_after(crossroads(), "w\rl").contains("The only way on is ahead.")
   expect screen_after(crossroads(), "w\r ").contains("They have to guess")
   expect screen_after(crossroads(), "nshw\r ").contains("The sign says to go left.")

@@ -50,12 +50,12 @@ pub fn story(state: App, tour: Tour) {
   }
 
   left = tour.steps[tour.taken..].sum(each_step => each_step.way.length)
-  ui.text("Looking {step.stance.looking.toward}, with {left} to go.")
+  ui.text("Looking {step.stance.looking.toward}, with {left.with_noun("square", "squares")} to go.")
   match step.cue {
     :sign(_) => ui.text("The sign says to go {course(state, step)}.")
     :only_way => ui.text("The only way on is {course(state, step)}.")
     :guess(lapse) => ui.text(
-      "They have to guess, as {lapse.message}. The right way is {course(state, step)}.",
+      "They have to guess, as {lapse.message}. They ought to go {course(state, step)}.",
       style: deck_map.first_guess_style,
     )
   }
