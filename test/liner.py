@@ -1,0 +1,129 @@
+#!/usr/bin/env python3
+"""Runs the built program on a ship the size of the largest liners, and checks its exported
+wording against a search of this script's own. Then it times an edit on a terminal."""
+import fcntl, heapq, json, os, pty, random, re, select, struct, subprocess, termios, time
+
+PROGRAM = os.environ["PROGRAM"]
+DECKS, LENGTH, BEAM = 18, 120, 12
+STEPS = {"fore": (1, 0), "starboard": (0, 1), "aft": (-1, 0), "port": (0, -1)}
+SIDES = {step: side for side, step in STEPS.items()}
+FACING = {"forward": "fore", "to starboard": "starboard", "aft": "aft", "to port": "port"}
+
+
+def build_liner():
+    """Returns the squares, by (deck, x, y)."""
+    squares = {}
+
+    def open_side(spot, side, kind):
+        squares.setdefault(spot, {"exits": {}})["exits"][side] = kind
+
+    def corridor(deck, x, y, side):
+        dx, dy = STEPS[side]
+        open_side((deck, x, y), side, "corridor")
+        open_side((deck, x + dx, y + dy), SIDES[-dx, -dy], "corridor")
+
+    for deck in range(DECKS):
+        for x in range(LENGTH):
+            corridor(deck, x, 0, "fore")
+            corridor(deck, x, BEAM, "fore")
+        for x in range(0, LENGTH + 1, 10):
+            for y in range(BEAM):
+                corridor(deck, x, y, "starboard")
+        for x in range(0, LENGTH + 1, 30):
+            open_side((deck, x, BEAM // 2), "fore", "stairs")
+
+    rng = random.Random(1)
+    for number, spot in enumerate(rng.sample(sorted(squares), 100)):
+        squares[spot]["destination"] = f"Room {number}"
+    for number, spot in enumerate(rng.sample(sorted(squares), 100)):
+        squares[spot]["start"] = {"name": f"Cabin {number}", "looking": rng.choice(list(STEPS))}
+    for square in squares.values():
+        if len(square["exits"]) > 2:
+            square["signs"] = {side: rng.randint(1, 9) for side in square["exits"]}
+    return squares
+
+
+def moves(squares, spot):
+    """Returns where each way leads and how long it is, by its direction and the deck it names."""
+    deck, x, y = spot
+    found = {}
+    for side, kind in squares[spot]["exits"].items():
+        dx, dy = STEPS[side]
+        if kind == "corridor":
+            found[(dx, dy), None] = ((deck, x + dx, y + dy), 1)
+        else:
+            for other in set(range(DECKS)) - {deck}:
+                found[(dx, dy), other] = ((other, x, y), 1 + 3 * abs(other - deck))
+    return found
+
+
+def distances(ways, door):
+    found, queue = {}, [(0, door)]
+    while queue:
+        distance, spot = heapq.heappop(queue)
+        if spot not in found:
+            found[spot] = distance
+            for to, length in ways[spot].values():
+                if to not in found:
+                    heapq.heappush(queue, (distance + length, to))
+    return found
+
+
+def check_wording(squares, wording):
+    ways = {spot: moves(squares, spot) for spot in squares}
+    remaining = {square["destination"]: distances(ways, spot)
+                 for spot, square in squares.items() if "destination" in square}
+    signs = wording.split("\n\n")[1:]
+    assert len(signs) == sum(len(square.get("signs", {})) for square in squares.values())
+    for sign in signs:
+        heading, *lines = sign.splitlines()
+        deck, x, y, facing = re.match(r"D(\d+), square (\d+),(\d+), facing (.*), ", heading).groups()
+        spot = (int(deck), int(x), int(y))
+        assert len(lines) == squares[spot]["signs"][FACING[facing]], sign
+        dx, dy = STEPS[FACING[facing]]
+        turns = {"↑": (-dx, -dy), "↓": (dx, dy), "←": (-dy, dx), "→": (dy, -dx)}
+        for line in lines:
+            arrow, room, climb, level = re.fullmatch(
+                r"  (.) (Room \d+)(?: \((up|down) to D(\d+)\))?", line).groups()
+            to, length = ways[spot][turns[arrow], int(level) if level else None]
+            assert remaining[room][to] + length == remaining[room][spot], sign
+            assert climb == (None if to[0] == spot[0] else "up" if to[0] > spot[0] else "down")
+
+
+def wait_for(terminal, text):
+    seen = b""
+    while text.encode() not in seen:
+        assert select.select([terminal], [], [], 30)[0], f"it didn't show {text}"
+        seen += os.read(terminal, 65536)
+
+
+def time_an_edit():
+    terminal, other_end = pty.openpty()
+    fcntl.ioctl(terminal, termios.TIOCSWINSZ, struct.pack("HHHH", 50, 200, 0, 0))
+    child = subprocess.Popen([PROGRAM, "liner.json"], stdin=other_end, stdout=other_end)
+    try:
+        wait_for(terminal, "guided")
+        started = time.monotonic()
+        os.write(terminal, b"X")
+        wait_for(terminal, "Removed")
+        print(f"an edit took {time.monotonic() - started:.2f} s")
+        os.write(terminal, b"q")
+        while child.poll() is None and time.monotonic() < started + 30:
+            if select.select([terminal], [], [], 0.1)[0]:
+                os.read(terminal, 65536)
+        assert child.poll() == 0
+    finally:
+        child.kill()
+    with open("liner.json") as saved:
+        assert len(json.load(saved)["decks"]) == DECKS - 1
+
+
+squares = build_liner()
+decks = [{"name": f"D{deck}",
+          "squares": {f"{x},{y}": square for (on, x, y), square in squares.items() if on == deck}}
+         for deck in range(DECKS)]
+with open("liner.json", "w") as plan:
+    json.dump({"decks": decks}, plan)
+
+check_wording(squares, subprocess.check_output([PROGRAM, "liner.json", "--print"], encoding="utf-8"))
+time_an_edit()
