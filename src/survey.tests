@@ -192,3 +192,30 @@ test "the first guesses are marked, just where the model's strangers make them" 
   marked = found.gaps.filter(gap => gap.is_first_guess)
   expect Set.of(marked.map(gap => (gap.spot, (gap.from.dx, gap.from.dy)))) == guesses
 }
+
+test "a sign's needs are those of the strangers who really come to it" (
+  doodles: List<Doodle>,
+  seed: u64,
+) {
+  plan = signed_ship(doodles, seed)
+  signs = Survey.new(plan).signage
+  for destination, place in signs.chart.destinations {
+    steps = signs.chart.origins.flat_map(origin => stranger.walk(signs, origin, destination))
+    for _, written in signs.signs {
+      spot = signs.chart.walkways.nodes[written.node].spot
+      readers = steps.filter(step => {
+        step.stance.node == written.node and step.stance.looking == written.facing.opposite()
+      })
+
+      choosers = readers.count(step => {
+        behind = (written.facing.dx, written.facing.dy)
+        moves(plan, spot).count(move => step.stance.is_setting_out or move.heading != behind) > 1
+      })
+
+      line = (written.lines + written.left_off).first_where(line => line.destination == destination)
+      weight = plan.importance_of(place.name).weight
+      expect (line?.need else sign.Need {})
+        == sign.Need { choosing: choosers * weight, passing: readers.size * weight }
+    }
+  }
+}
