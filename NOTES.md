@@ -16,3 +16,28 @@
 5. A destination is never left off a sign to make room for one that's needed less there.
 6. Every junction where a stranger has to guess is marked, and no other is.
 7. My plan is never lost: not by a slip of the finger, a failed save or a second copy of the program.
+
+## Other rules
+- Squares are joined only where a corridor was drawn between them. There are no open rooms.
+- A stranger follows a corridor round its bends, and turns back only if a sign says so. At their
+  starting point, the way behind them counts as a choice too.
+- A stranger arrives only by standing on a destination's square. Seeing its door isn't enough.
+- A stranger who has to guess is sent the right way, so that their later guesses are marked too.
+- Stairs on the same side of the same square of neighboring decks are one stairwell. People come out
+  of it with their backs to that side. Each deck that it serves is a choice, so a sign names the deck.
+- A corridor square is 1 long. A climb is 1, plus 3 for each deck.
+- Of equally short ways, an arrow takes the one with fewer junctions that have no sign facing the
+  walker, whether or not those signs have room. Then it prefers ahead, then a turn, then back.
+- Squares with the same destination name, whatever its case, are one destination. The nearest will do.
+- A walk counts 1 for a normal destination, 3 for a busy one and 10 for a vital one. It counts along
+  its whole route, even after a guess. Importance stays with the name if the destination is moved.
+- Lines that no choice needs go to walks that pass the sign, and then to what isn't behind the reader,
+  what's important and what's near. Remaining ties go by name.
+- A sign holds 1 to 9 lines. A new one holds 4, or as many as were last chosen. A square has at most
+  one sign facing each way, and a name takes one line however long it is.
+- No two decks have the same name. A deck that's added between two others takes their stairs through.
+- Undo goes back to when the program was started.
+- An export replaces its file without asking, unless that file is the plan.
+- A plan that another program has changed is never overwritten. If the plan can't be saved when the
+  program ends, it goes to `unsaved-plans/N.json` in the working folder, or failing that is printed,
+  and the exit code is 1.
