@@ -46,8 +46,8 @@ shows it as `◄`, on the side that they come from. On a sign, ↑ is ahead and 
 
 Proved, for every ship:
 - No sign has more lines than it holds.
-- Someone who faces a sign and turns as an arrow says takes a corridor or stairs that shortens
-  their remaining walk by its whole length. Left and right are theirs, and not the plan's.
+- Someone who faces a sign and turns as an arrow says takes a corridor or stairs that begins a
+  shortest walk, so they always have less far to go. Left and right are theirs, and not the plan's.
 - A stranger reads only a sign that's on their square and faces them.
 - At each step, a stranger guesses just when they have a choice of ways, and no such sign names
   their destination.
