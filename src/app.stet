@@ -12,8 +12,6 @@ import ./survey { Journey }
 // What the keys are for at the moment.
 pub type Mode =
   | editing
-  // Moving draws a corridor.
-  | drawing
   | asking_side(Fitting)
   | asking_name(Subject)
   | listing_walks
@@ -37,6 +35,8 @@ pub type App {
   // A new sign holds as many lines as were last chosen.
   line_count: LineCount = 4,
   pub mode: Mode = :editing,
+  // Whether moving draws a corridor. It outlasts a question, so places can be named along the way.
+  pub is_drawing: Bool = false,
   pub viewport: Viewport = Viewport {},
   pub chosen_walk: Size = 0,
   pub typed_name: Text = "",
@@ -198,7 +198,7 @@ pub fn App.remove_deck(edit self) {
 }
 
 pub fn App.move(edit self, side: Side) {
-  if @mode is :drawing and not @revise([:draw_corridor(@cursor, side)]) { return }
+  if @is_drawing and not @revise([:draw_corridor(@cursor, side)]) { return }
   @cursor.point = @cursor.point.next(side) else return
 
   // A sign here would most likely be for someone who came the same way.

@@ -39,7 +39,7 @@ pub fn show(edit state: App) {
 
   status_line(state)
   match state.mode {
-    :editing | :drawing => editing_keys(edit state)
+    :editing => editing_keys(edit state)
     :asking_side(fitting) => side_question(edit state, fitting)
     :asking_name(subject) => name_question(edit state, subject)
     :listing_walks => walk_list_keys(edit state)
@@ -107,8 +107,7 @@ fn pressed_side() -> Side? {
 fn is_typed(char: Char) -> Bool { ui.is_pressed(:char(char)) }
 
 fn editing_keys(edit state: App) {
-  is_drawing = state.mode is :drawing
-  if is_drawing {
+  if state.is_drawing {
     hints("Drawing: the arrows lay a corridor.", "Space stop  u undo", prompt_style)
   } else if state.chosen_sign() is not none {
     hints("1-9 lines  r rotate  t take down  Tab next sign  s another sign", general_hints)
@@ -122,11 +121,9 @@ fn editing_keys(edit state: App) {
   if pressed_side() is some(side) { state.move(side) }
   if is_typed(']') or ui.is_pressed(:page_up) { state.change_deck(:up) }
   if is_typed('[') or ui.is_pressed(:page_down) { state.change_deck(:down) }
-  if is_typed(' ') {
-    state.mode = if is_drawing { :editing } else { :drawing }
-  }
+  if is_typed(' ') { state.is_drawing = not state.is_drawing }
 
-  if ui.is_pressed(:escape) { state.mode = :editing }
+  if ui.is_pressed(:escape) { state.is_drawing = false }
   if is_typed('>') { state.ask_side(:stairs(:up)) }
   if is_typed('<') { state.ask_side(:stairs(:down)) }
   if is_typed('c') { state.ask_side(:wall) }

@@ -93,6 +93,10 @@ test "a destination and a start are named, and a blank name removes them" {
   expect screen_after(state.draft.plan.value, "lld{clear_name}\r").contains("No walks yet")
 }
 
+test "naming a place doesn't stop the corridor that's being drawn, but Esc does" {
+  expect plan_after(Ship.new(), " ldBar\rl\x1bll") == plan_after(Ship.new(), " ll hdBar\r")
+}
+
 test "i changes a destination's importance, which it keeps when it's renamed" {
   expect screen_after(crossroads(), "llki").contains("● Bar (busy)")
   expect screen_after(crossroads(), "llkiid{clear_name}Pub\r").contains("● Pub (vital)")
