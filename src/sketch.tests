@@ -1,4 +1,5 @@
 // Helpers that draw ships for the tests.
+import random
 import ./compass { Side }
 import ./deck { LineCount, Name, Point, Start }
 import ./sample { draw }
@@ -83,6 +84,62 @@ pub fn doodled_ship(doodles: [Doodle]) -> Ship {
   plan.apply(:set_destination(at(1, 2, 1), "bar"))
   for doodle in doodles {
     plan.apply(doodle.change()) catch _ {}
+  }
+
+  plan
+}
+
+// The squares that have something on them, deck by deck, and from the stern to the bow.
+pub fn drawn_spots(plan: Ship) -> List<Spot> {
+  var spots = List<Spot>()
+  for level, each_deck in plan.decks {
+    for point, _ in each_deck.squares { spots.push(Spot { deck: level, point }) }
+  }
+
+  spots.sorted_by(spot => (spot.deck, spot.point.x, spot.point.y))
+}
+
+// Doodles hang few signs, so this adds one to most sides of most squares.
+pub fn signed_ship(doodles: [Doodle], seed: u64) -> Ship {
+  var plan = doodled_ship(doodles), rng = random.new(seed)
+  for spot in drawn_spots(plan) {
+    for facing in Side.all {
+      if rng.below(3) > 0 { plan.apply(:set_sign(spot, facing, 1 + rng.below(3))) }
+    }
+  }
+
+  plan
+}
+
+// Three decks of 5 by 4 squares, with most of their corridors. Its walks are longer than a doodled
+// ship's and more of them meet, and it may have anything from no signs to nearly all.
+pub fn maze(seed: u64) -> Ship {
+  var plan = empty_ship(["A", "B", "C"]), rng = random.new(seed)
+  sign_tenths = rng.below(10)
+  for index in 0..60 {
+    spot = at(i32(index % 5), i32(index / 5 % 4), index / 20)
+    if spot.point.x < 4 and rng.below(4) > 0 { plan.apply(:draw_corridor(spot, :fore)) }
+    if spot.point.y < 3 and rng.below(4) > 0 { plan.apply(:draw_corridor(spot, :starboard)) }
+    for facing in Side.all {
+      if rng.below(10) < sign_tenths { plan.apply(:set_sign(spot, facing, 1 + rng.below(4))) }
+    }
+  }
+
+  spots = drawn_spots(plan)
+  for _ in 0..12 {
+    spot = spots[rng.below(spots.size)]
+    side = Side.all[rng.below(4)]
+    for flight in Flight.all {
+      plan.apply(:draw_stairs(spot, side, flight)) catch _ {}
+    }
+  }
+
+  for _ in 0..6 {
+    name = Name(Place.all[rng.below(4)].name)
+    plan.apply(:set_destination(spots[rng.below(spots.size)], name))
+    plan.apply(:set_importance(name, Importance.all[rng.below(3)]))
+    start = Start { name: "Cabin", looking: Side.all[rng.below(4)] }
+    plan.apply(:set_start(spots[rng.below(spots.size)], start))
   }
 
   plan

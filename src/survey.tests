@@ -1,9 +1,8 @@
-import random
+import ./model { follow, moves, walk_lengths }
 import ./sign
-import ./walkways { Walkways }
 import ./deck { Start }
 import ./sample { draw }
-import ./sketch { Doodle, at, crossroads, doodled_ship }
+import ./sketch { Doodle, at, crossroads, maze, signed_ship }
 
 test "a junction is marked until a sign there has every destination" {
   var plan = crossroads()
@@ -30,6 +29,18 @@ test "a junction past the first guess is marked too, and comes after it" {
     == [(at(0, 0), :aft, true), (at(0, 2), :port, false)]
 }
 
+test "every guess of a long walk is marked and counted" {
+  var plan = Ship.new()
+  draw(edit plan, at(0, 0), "f".repeat(41))
+  for x in 1..=40 { draw(edit plan, at(i32(x), 0), "s") }
+  plan.apply(:set_start(at(0, 0), Start { name: "Gangway", looking: :fore }))
+  plan.apply(:set_destination(at(41, 0), "Bar"))
+  found = Survey.new(plan)
+  expect found.gaps.map(gap => gap.spot) == List.filled_by(40, index => at(i32(index + 1), 0))
+  expect found.journeys.map(journey => journey.outcome) == [:guesses(40)]
+  expect found.summary() == "0 of 1 walk guided all the way, guessing at 40 junctions"
+}
+
 test "a destination that's cut off is reported, and one that's at the start isn't a walk" {
   var plan = Ship.new()
   expect Survey.new(plan).summary().starts_with("No walks yet")
@@ -37,68 +48,6 @@ test "a destination that's cut off is reported, and one that's at the start isn'
   plan.apply(:set_destination(at(0, 0), "Cabins"))
   plan.apply(:set_destination(at(5, 5), "Bar"))
   expect Survey.new(plan).summary() == "0 of 1 walk guided all the way, 1 with no route"
-}
-
-// The rest is a slow model, written from the spec's words. It reads the plan and the signs' lines,
-// and calls none of the code that finds ways, measures them or turns arrows.
-
-data Move { heading: (Int, Int), stairs_to: Size?, to: Spot, length: Int }
-
-fn moves(plan: Ship, spot: Spot) -> List<Move> {
-  var found = List<Move>()
-  for side in plan.square(spot).exits.sides() {
-    heading = (side.dx, side.dy)
-    if plan.square(spot).exits.get(side) == :corridor {
-      to = at(i32(spot.point.x + side.dx), i32(spot.point.y + side.dy), spot.deck)
-      found.push(Move { heading, stairs_to: none, to, length: 1 })
-      continue
-    }
-
-    for level in 0..plan.decks.size {
-      (low, high) = (min(level, spot.deck), max(level, spot.deck))
-      is_joined = plan.decks[low..high + 1].all(deck => deck.exit(spot.point, side) == :stairs)
-      if low < high and is_joined {
-        to = Spot { ..spot, deck: level }
-        found.push(Move { heading, stairs_to: level, to, length: 1 + 3 * (high - low) })
-      }
-    }
-  }
-
-  found
-}
-
-fn walk_lengths(plan: Ship, spots: [Spot], name: Str) -> Map<Spot, Int> {
-  var lengths = Map<Spot, Int>()
-  for spot in spots {
-    if plan.square(spot).destination is some(here) and here == name { lengths[spot] = 0 }
-  }
-
-  loop {
-    earlier = lengths
-    for spot in spots {
-      for move in moves(plan, spot) {
-        length = (earlier.get(move.to) else continue) + move.length
-        if lengths.get(spot) is not some(known) or length < known { lengths[spot] = length }
-      }
-    }
-
-    if lengths == earlier { return lengths }
-  }
-}
-
-// Reads an arrow by its glyph, on a plan whose y grows downward.
-fn follow(plan: Ship, spot: Spot, looking: (Int, Int), line: sign.Line) -> Move {
-  (x, y) = looking
-  heading = match line.arrow.glyph {
-    "↑" => (x, y)
-    "←" => (y, -x)
-    "→" => (-y, x)
-    else => (-x, -y)
-  }
-
-  moves(plan, spot)
-      .first_where(move => move.heading == heading and move.stairs_to == line.stairs_to)
-    else panic("an arrow points at a wall")
 }
 
 // Returns where a stranger first has to guess, and the side that they came from.
@@ -125,18 +74,6 @@ fn first_guess(plan: Ship, signs: Signage, start: Spot, destination: Size) -> (S
   }
 
   none
-}
-
-// Doodles hang few signs, so this adds one to most sides of most squares.
-fn signed_ship(doodles: [Doodle], seed: u64) -> Ship {
-  var plan = doodled_ship(doodles), rng = random.new(seed)
-  for node in Walkways.new(plan).nodes {
-    for facing in Side.all {
-      if rng.below(3) > 0 { plan.apply(:set_sign(node.spot, facing, 1 + rng.below(3))) }
-    }
-  }
-
-  plan
 }
 
 test "every arrow shortens the walk, and every sign is as full as it can be" (
@@ -218,4 +155,50 @@ test "a sign's needs are those of the strangers who really come to it" (
         == sign.Need { choosing: choosers * weight, passing: readers.size * weight }
     }
   }
+}
+
+test "every guess is marked, with its reason and its walks, and nothing else is" (seed: u64) {
+  plan = maze(seed)
+  found = Survey.new(plan)
+  chart = found.signage.chart
+  var expected = Map<(Spot, Side), Gap>(), journeys = List<Journey>()
+  for destination, place in chart.destinations {
+    for walk in model.walks(plan, place.name) {
+      guesses = walk.visits.filter(visit => model.is_guess(found.signage, visit, destination))
+      for index, guess in guesses {
+        signs = plan.square(guess.spot).signs
+        lapse: Lapse = if signs.get(guess.from) is not none {
+          :sign_is_full
+        } else if signs.sides().is_empty() {
+          :no_sign
+        } else {
+          :sign_faces_away
+        }
+
+        blank = Gap { spot: guess.spot, from: guess.from, lapse }
+        edit gap = expected.get_or_insert((guess.spot, guess.from), blank)
+        gap.destinations.push_unique(destination)
+        gap.walk_count += 1
+        gap.is_first_guess = gap.is_first_guess or index == 0
+      }
+
+      origin = chart.origins.find_where(
+        start => chart.walkways.nodes[start.node].spot == walk.start
+      ) else panic("every start is an origin")
+      journeys.push(Journey { origin, destination, outcome: model_outcome(walk, guesses.size) })
+    }
+  }
+
+  expect found.journeys == journeys.sorted_by(journey => (journey.origin, journey.destination))
+  expect found.gaps.size == expected.size
+  expect Map.of(found.gaps, gap => ((gap.spot, gap.from), gap)) == expected
+  expect found.gaps.map(gap => (not gap.is_first_guess, -gap.walk_count)).is_sorted()
+
+  junctions = Set.of(expected.keys().map(key => key.0)).size
+  expect found.summary().contains("guessing at {junctions} junction") == (junctions > 0)
+}
+
+fn model_outcome(walk: model.Walk, guess_count: Size) -> Outcome {
+  if walk.visits.is_empty() { return :no_route }
+  if guess_count > 0 { :guesses(guess_count) } else { :guided }
 }

@@ -1,0 +1,141 @@
+// A slow model of the strangers, written from the words of SPEC.md and NOTES.md. It reads the plan
+// and the signs' lines, and calls none of the code that finds ways, measures them or turns arrows.
+import ./compass { Side }
+import ./ship { Ship, Spot }
+import ./sign
+import ./signage { Signage }
+import ./sketch { at, drawn_spots }
+
+pub data Move { heading: (Int, Int), stairs_to: Size?, to: Spot, length: Int }
+
+pub fn moves(plan: Ship, spot: Spot) -> List<Move> {
+  var found = List<Move>()
+  for side in plan.square(spot).exits.sides() {
+    heading = (side.dx, side.dy)
+    if plan.square(spot).exits.get(side) == :corridor {
+      to = at(i32(spot.point.x + side.dx), i32(spot.point.y + side.dy), spot.deck)
+      found.push(Move { heading, stairs_to: none, to, length: 1 })
+      continue
+    }
+
+    for level in 0..plan.decks.size {
+      (low, high) = (min(level, spot.deck), max(level, spot.deck))
+      is_joined = plan.decks[low..high + 1].all(deck => deck.exit(spot.point, side) == :stairs)
+      if low < high and is_joined {
+        to = Spot { ..spot, deck: level }
+        found.push(Move { heading, stairs_to: level, to, length: 1 + 3 * (high - low) })
+      }
+    }
+  }
+
+  found
+}
+
+pub fn walk_lengths(plan: Ship, spots: [Spot], name: Str) -> Map<Spot, Int> {
+  var lengths = Map<Spot, Int>()
+  for spot in spots {
+    if plan.square(spot).destination is some(here) and here == name { lengths[spot] = 0 }
+  }
+
+  loop {
+    earlier = lengths
+    for spot in spots {
+      for move in moves(plan, spot) {
+        length = (earlier.get(move.to) else continue) + move.length
+        if lengths.get(spot) is not some(known) or length < known { lengths[spot] = length }
+      }
+    }
+
+    if lengths == earlier { return lengths }
+  }
+}
+
+// Reads an arrow by its glyph, on a plan whose y grows downward.
+pub fn follow(plan: Ship, spot: Spot, looking: (Int, Int), line: sign.Line) -> Move {
+  (x, y) = looking
+  heading = match line.arrow.glyph {
+    "↑" => (x, y)
+    "←" => (y, -x)
+    "→" => (-y, x)
+    else => (-x, -y)
+  }
+
+  moves(plan, spot)
+      .first_where(move => move.heading == heading and move.stairs_to == line.stairs_to)
+    else panic("an arrow points at a wall")
+}
+
+fn side_toward(heading: (Int, Int)) -> Side {
+  Side.all.first_where(side => (side.dx, side.dy) == heading) else panic("it's along the grid")
+}
+
+// The side of the next square that this move comes in by.
+fn Move.entrance(self) -> Side {
+  side_toward(if @stairs_to is none { (-@heading.0, -@heading.1) } else { @heading })
+}
+
+fn moves_on(plan: Ship, spot: Spot, from: Side) -> List<Move> {
+  moves(plan, spot).filter(move => side_toward(move.heading) != from)
+}
+
+fn shortest_moves(plan: Ship, lengths: Map<Spot, Int>, spot: Spot) -> List<Move> {
+  moves(plan, spot).filter(move => {
+    lengths.get(move.to) is some(rest) and lengths.get(spot) == rest + move.length
+  })
+}
+
+// The fewest junctions with no sign facing the walker, on a shortest walk that begins so.
+fn unsigned_junctions(plan: Ship, lengths: Map<Spot, Int>, move: Move) -> Int {
+  later = shortest_moves(plan, lengths, move.to)
+      .map(next => unsigned_junctions(plan, lengths, next))
+      .min()
+    else return 0
+  is_junction = moves_on(plan, move.to, move.entrance()).size > 1
+  is_signed = plan.square(move.to).signs.get(move.entrance()) is not none
+  if is_junction and not is_signed { later + 1 } else { later }
+}
+
+// Where to send someone who has their back to the side `from`. It's none if they've arrived, or
+// can't.
+pub fn best_move(plan: Ship, lengths: Map<Spot, Int>, spot: Spot, from: Side) -> Move? {
+  shortest_moves(plan, lengths, spot).min_by(move => {
+    backwardness = move.heading.0 * from.dx + move.heading.1 * from.dy
+    (unsigned_junctions(plan, lengths, move), backwardness)
+  })
+}
+
+// A square on a walk, which the stranger leaves by `move`.
+pub data Visit { spot: Spot, from: Side, has_choice: Bool, move: Move }
+
+// It has no visits if there's no route.
+pub data Walk { start: Spot, visits: List<Visit> }
+
+// A walk to this destination from each starting point that isn't at it.
+pub fn walks(plan: Ship, name: Str) -> List<Walk> {
+  spots = drawn_spots(plan)
+  lengths = walk_lengths(plan, spots, name)
+  var found = List<Walk>()
+  for start in spots {
+    looking = plan.square(start).start?.looking else continue
+    if lengths.get(start) == 0 { continue }
+
+    var visits = List<Visit>(), spot = start, from = side_toward((-looking.dx, -looking.dy))
+    while best_move(plan, lengths, spot, from) is some(move) {
+      choices = if spot == start { moves(plan, spot) } else { moves_on(plan, spot, from) }
+      visits.push(Visit { spot, from, has_choice: choices.size > 1, move })
+      (spot, from) = (move.to, move.entrance())
+    }
+
+    found.push(Walk { start, visits })
+  }
+
+  found
+}
+
+pub fn is_guess(signs: Signage, visit: Visit, destination: Size) -> Bool {
+  visit.has_choice and not signs.signs.any((_, written) => {
+    signs.chart.walkways.nodes[written.node].spot == visit.spot
+      and written.facing == visit.from
+      and written.lines.any(line => line.destination == destination)
+  })
+}
