@@ -1,7 +1,7 @@
 // A slow model of the strangers, written from the words of SPEC.md and NOTES.md. It reads the plan
 // and the signs' lines, and calls none of the code that finds ways, measures them or turns arrows.
 import ./compass { Side }
-import ./ship { Ship, Spot }
+import ./ship { Importance, Ship, Spot }
 import ./sign
 import ./signage { Signage }
 import ./sketch { at, drawn_spots }
@@ -137,5 +137,48 @@ pub fn is_guess(signs: Signage, visit: Visit, destination: Size) -> Bool {
     signs.chart.walkways.nodes[written.node].spot == visit.spot
       and written.facing == visit.from
       and written.lines.any(line => line.destination == destination)
+  })
+}
+
+table walk_weight(importance: Importance) -> Int {
+  :normal => 1
+  :busy   => 3
+  :vital  => 10
+}
+
+// A line that a sign could have. The lowest rank has the best right to be on it.
+pub data Candidate { name: Text, move: Move, rank: (Int, Int, Bool, Int, Int, Text) }
+
+// The lines of every sign, from the most needed down, by its spot and the side that it faces.
+pub fn sign_lines(plan: Ship) -> Map<(Spot, Side), List<Candidate>> {
+  spots = drawn_spots(plan)
+  var lines = Map<(Spot, Side), List<Candidate>>()
+  for spot in spots {
+    for facing in plan.square(spot).signs.sides() { lines[(spot, facing)] = [] }
+  }
+
+  for name in Set.of(spots.filter_map(spot => plan.square(spot).destination)) {
+    lengths = walk_lengths(plan, spots, name)
+    visits = walks(plan, name).flat_map(walk => walk.visits)
+    weight = walk_weight(plan.importance_of(name))
+    for (spot, facing) in lines.keys() {
+      move = best_move(plan, lengths, spot, facing) else continue
+      readers = visits.filter(visit => visit.spot == spot and visit.from == facing)
+      rank = (
+        -weight * readers.count(visit => visit.has_choice),
+        -weight * readers.size,
+        side_toward(move.heading) == facing,
+        -weight,
+        lengths.get(spot) else panic("it can be reached"),
+        Text(name),
+      )
+      lines.get_or_insert((spot, facing), []).push(Candidate { name, move, rank })
+    }
+  }
+
+  Map.of(lines.entry_list(), entry => {
+    (spot, facing) = entry.key
+    line_count = plan.square(spot).signs.get(facing) else panic("it's hung")
+    (entry.key, copy entry.value.sorted_by(line => line.rank).first_items(line_count))
   })
 }
