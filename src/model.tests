@@ -5,6 +5,7 @@ import ./ship { Importance, Ship, Spot }
 import ./sign
 import ./signage { Signage }
 import ./sketch { at, drawn_spots }
+import ./stranger { Lapse }
 
 pub data Move { heading: (Int, Int), stairs_to: Size?, to: Spot, length: Int }
 
@@ -181,4 +182,54 @@ pub fn sign_lines(plan: Ship) -> Map<(Spot, Side), List<Candidate>> {
     line_count = plan.square(spot).signs.get(facing) else panic("it's hung")
     (entry.key, copy entry.value.sorted_by(line => line.rank).first_items(line_count))
   })
+}
+
+pub table side_words(side: Side) -> Str {
+  :fore      => "forward"
+  :starboard => "to starboard"
+  :aft       => "aft"
+  :port      => "to port"
+}
+
+// The arrow and the word for a move, to someone who has their back to the side `from`.
+pub fn turn(from: Side, move: Move) -> (Str, Str) {
+  (x, y) = (-from.dx, -from.dy)
+  if move.heading == (x, y) { return ("↑", "ahead") }
+  if move.heading == (y, -x) { return ("←", "left") }
+  if move.heading == (-y, x) { ("→", "right") } else { ("↓", "back") }
+}
+
+pub fn climb(plan: Ship, spot: Spot, move: Move) -> Text? {
+  if move.to.deck == spot.deck { return none }
+  "{if move.to.deck > spot.deck { "up" } else { "down" }} to {plan.decks[move.to.deck].name}"
+}
+
+// What a sign with these lines says, in sorted order.
+pub fn sign_text(plan: Ship, spot: Spot, facing: Side, lines: [Candidate]) -> List<Text> {
+  texts = lines.map(line => {
+    text = "{turn(facing, line.move).0} {line.name}"
+    if climb(plan, spot, line.move) is some(stairs) { "{text} ({stairs})" } else { text }
+  })
+
+  texts.sorted()
+}
+
+// The same on the screen, where each line that the sign holds has a row.
+pub fn board(plan: Ship, spot: Spot, facing: Side, lines: [Candidate]) -> List<Text> {
+  line_count = plan.square(spot).signs.get(facing) else panic("it's hung")
+  spare_rows = List.filled(line_count - lines.size, Text("·"))
+  (sign_text(plan, spot, facing, lines) + spare_rows).sorted()
+}
+
+pub table lapse_words(lapse: Lapse) -> Str {
+  :no_sign         => "there's no sign"
+  :sign_faces_away => "no sign faces them"
+  :sign_is_full    => "the sign is full"
+}
+
+// Why someone who comes to a square from this side, and has to guess, wasn't told.
+pub fn lapse(plan: Ship, spot: Spot, from: Side) -> Lapse {
+  signs = plan.square(spot).signs
+  if signs.get(from) is not none { return :sign_is_full }
+  if signs.sides().is_empty() { :no_sign } else { :sign_faces_away }
 }

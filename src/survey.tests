@@ -166,15 +166,7 @@ test "every guess is marked, with its reason and its walks, and nothing else is"
     for walk in model.walks(plan, place.name) {
       guesses = walk.visits.filter(visit => model.is_guess(found.signage, visit, destination))
       for index, guess in guesses {
-        signs = plan.square(guess.spot).signs
-        lapse: Lapse = if signs.get(guess.from) is not none {
-          :sign_is_full
-        } else if signs.sides().is_empty() {
-          :no_sign
-        } else {
-          :sign_faces_away
-        }
-
+        lapse = model.lapse(plan, guess.spot, guess.from)
         blank = Gap { spot: guess.spot, from: guess.from, lapse }
         edit gap = expected.get_or_insert((guess.spot, guess.from), blank)
         gap.destinations.push_unique(destination)

@@ -1,23 +1,8 @@
-// A Session runs the view with no terminal.
 import ./compass { BySide }
 import ./sample { draw, ferry }
+import ./screen { after, render, screen_after }
 import ./ship { Ship }
 import ./sketch { at, crossroads, empty_ship }
-
-fn render(edit session: ui.Session, edit state: App) -> Text {
-  session.render((edit provider) => with ui.View = edit provider { show(edit state) }).text()
-}
-
-// Returns the state and the screen after these keys are typed.
-fn after(plan: Ship, keys: Str) -> (App, Text) {
-  var state = App.new(plan), session = ui.Session.new((80, 24))
-  _ = render(edit session, edit state)
-  session.send_keys(keys, uses_alt: false)
-  screen = render(edit session, edit state)
-  (state, screen)
-}
-
-fn screen_after(plan: Ship, keys: Str) -> Text { after(plan, keys).1 }
 
 test "arrows and letters move the cursor, and brackets change deck" {
   expect after(ferry(), "\x1b[C\x1b[C\x1b[B\x1b[Dljk]").0.cursor == at(3, 3, 1)

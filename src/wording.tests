@@ -1,5 +1,6 @@
+import ./model
 import ./sample { draw, ferry }
-import ./sketch { at, crossroads }
+import ./sketch { at, crossroads, maze }
 
 test "the schedule says where each sign hangs, and what's on it" {
   var plan = crossroads()
@@ -13,7 +14,9 @@ test "the schedule says where each sign hangs, and what's on it" {
   plan.apply(:set_sign(at(7, 7), :fore, 2))
   expect schedule(plan, Survey.new(plan)) == """
     4 signs. 4 of 4 walks guided all the way.
-    {preamble}
+    Each arrow is as seen by someone who stands facing the sign: ↑ is ahead and ↓ is behind them.
+    A sign that faces aft is read by people who are looking forward.
+    A square is given as x,y. x grows toward the bow, and y toward starboard.
 
     Deck 1, square 0,-1, facing to starboard, holds 1 line:
       ↑ Pool (up to Lido)
@@ -36,4 +39,18 @@ test "the schedule has each line of each sign once" {
   found = Survey.new(ferry())
   printed = schedule(ferry(), found).lines().count(line => line.starts_with("  "))
   expect printed == found.signage.signs.values().sum(written => written.lines.size)
+}
+
+test "the schedule has the model's wording for every sign" (seed: u64) {
+  plan = maze(seed)
+  expected = model.sign_lines(plan)
+  entries = schedule(plan, Survey.new(plan)).split_text("\n\n").map(entry => Text(entry))
+  expect entries.size == 1 + expected.size
+  for (spot, facing), lines in expected {
+    place = "{plan.decks[spot.deck].name}, square {spot.point.x},{spot.point.y}"
+    heading = "{place}, facing {model.side_words(facing)},"
+    entry = entries.first_where(entry => entry.starts_with(heading)) else panic("no {heading}")
+    printed = entry.lines()[1..].map(line => Text(line.trim()))
+    expect printed.sorted() == model.sign_text(plan, spot, facing, lines)
+  }
 }

@@ -1,0 +1,55 @@
+import ./model { side_words }
+import ./screen { Desk, paragraphs }
+import ./sketch { Three, at, crossroads, drawn_spots, maze }
+
+test "a full sign shows its own lines, and not those that were left off" {
+  var plan = crossroads()
+  plan.apply(:set_sign(at(0, 0), :aft, 2))
+  var desk = Desk.new(plan)
+  expect paragraphs(desk.go_to(at(0, 0))) == [
+    "Sign facing aft ↑ Gym ← Bar",
+    "? Guessing, looking forward On 1 walk to Spa: the sign is full.",
+  ]
+}
+
+test "Tab shows each sign of a square, with the model's lines and no more rows than it holds" (
+  seed: u64,
+  level: Three,
+) {
+  plan = maze(seed)
+  lines = model.sign_lines(plan)
+  var desk = Desk.new(plan)
+  for spot in drawn_spots(plan).filter(spot => spot.deck == level) {
+    facings = plan.square(spot).signs.sides()
+    var panel = desk.go_to(spot), shown = List<Side>()
+    if facings.is_empty() { expect screen.board(panel).is_empty() }
+
+    for _ in facings {
+      [facing] = facings.filter(side => panel.has("Sign facing {side_words(side)}"))
+        else panic("one sign is shown at a time")
+      expect screen.board(panel) == model.board(plan, spot, facing, lines[(spot, facing)])
+      shown.push(facing)
+      panel = desk.press("\t")
+    }
+
+    expect Set.of(shown) == Set.of(facings)
+  }
+}
+
+test "a square tells of each of its gaps, and of no others" (seed: u64, level: Three) {
+  plan = maze(seed)
+  found = Survey.new(plan)
+  var desk = Desk.new(plan)
+  for spot in drawn_spots(plan).filter(spot => spot.deck == level) {
+    expected = found.gaps.filter(gap => gap.spot == spot).map(gap => {
+      names = gap.destinations.map(index => Text(found.signage.chart.destinations[index].name))
+      walks = "{gap.walk_count.with_noun("walk", "walks")} to {names.join(", ")}"
+      when = if gap.is_first_guess { "" } else { ", after an earlier guess" }
+      looking = side_words(gap.from.opposite())
+      "? Guessing, looking {looking} On {walks}{when}: {model.lapse_words(gap.lapse)}."
+    })
+
+    told = paragraphs(desk.go_to(spot)).filter(text => text.starts_with("?"))
+    expect told.sorted() == expected.sorted()
+  }
+}
