@@ -1,7 +1,9 @@
 import ./compass { BySide }
+import ./deck { LineCount, Start }
+import ./model
 import ./sample { draw, ferry }
 import ./screen { after, render, screen_after }
-import ./ship { Ship }
+import ./ship { Ship, Spot }
 import ./sketch { at, crossroads, empty_ship }
 
 test "arrows and letters move the cursor, and brackets change deck" {
@@ -107,6 +109,46 @@ test "a sign that's hung at a gap closes it" {
   expect screen_after(crossroads(), "ns\r").contains("3 of 3 walks guided all the way")
   expect screen_after(crossroads(), "nsl").contains("0 of 3 walks guided all the way")
   expect screen_after(crossroads(), "ns\rn").contains("Nobody is left guessing.")
+}
+
+// The key, what the question calls it, the side that it means, and where it takes the cursor.
+const arrow_keys: [(Str, Str, Side, Spot)] = [
+  ("\x1b[C", "→ forward", :fore, at(1, 0)),
+  ("\x1b[B", "↓ starboard", :starboard, at(0, 1)),
+  ("\x1b[D", "← aft", :aft, at(-1, 0)),
+  ("\x1b[A", "↑ port", :port, at(0, -1)),
+]
+
+test "an arrow key means the side that the question says, which is where it points on the map" {
+  (key, hint, side, neighbor) = arrow_keys[each(0..4)]
+  question = screen_after(crossroads(), "ns")
+  expect question.contains(hint) and question.contains("bow →")
+  expect question.contains("Point toward where its readers come from.")
+  expect after(crossroads(), "n{key}").0.cursor == neighbor
+  expect after(crossroads(), "ns{key}").0.square().signs.sides() == [side]
+  expect after(crossroads(), "noCabin\r{key}").0.square().start?.looking == side
+  expect not after(crossroads(), "nc{key}").0.square().exits.sides().has(side)
+
+  words = model.side_words(side)
+  expect screen_after(crossroads(), "ns{key}").contains("Sign facing {words}")
+  expect screen_after(crossroads(), "noCabin\r{key}").contains("○ Cabin, looking {words}")
+}
+
+test "at a gap, the sign that's offered is the one that Enter hangs, and it faces the strangers" {
+  looking = each(Side.all)
+  var plan = crossroads()
+  plan.apply(:set_start(at(-2, 0), none))
+  plan.apply(:set_start(at(0, 0), Start { name: "Cabin", looking }))
+  words = model.side_words(looking.opposite())
+  expect screen_after(plan, "n").contains("hangs a sign facing {words}.")
+  expect screen_after(plan, "ns").contains("Enter {words} ")
+  expect screen_after(plan, "ns\r").contains("Sign facing {words}")
+  expect screen_after(plan, "ns\r").contains("3 of 3 walks guided")
+}
+
+test "each digit is that many lines" {
+  digit = each(1..=9)
+  expect after(crossroads(), "nsh{digit}").0.square().signs.aft == LineCount.of(digit)
 }
 
 test "a digit sets a sign's size, and the next sign's, but hanging it again doesn't" {

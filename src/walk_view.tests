@@ -1,0 +1,82 @@
+import ./deck { Start }
+import ./model { side_words }
+import ./sample { draw }
+import ./screen { Desk, paragraphs, screen_after }
+import ./ship { Ship }
+import ./sketch { at, crossroads, empty_ship, maze }
+
+test "each turn is told in the stranger's own left and right" {
+  (downs, words) = each((0, "left"), (1, "ahead"), (2, "right"))
+  choose = "\x1b[B".repeat(downs)
+  expect screen_after(crossroads(), "nshw{choose}\r ").contains("The sign says to go {words}.")
+}
+
+test "a stranger who sets out facing a wall is told to go back" {
+  var plan = crossroads()
+  plan.apply(:set_start(at(-2, 0), Start { name: "Gangway", looking: :aft }))
+  expect screen_after(plan, "w\r").contains("The only way on is back.")
+}
+
+test "stairs are up or down from the deck that the stranger is on" {
+  (from, words) = each((Size(0), "up"), (Size(2), "down"))
+  var plan = empty_ship(["A", "B", "C"])
+  for level in 0..2 { plan.apply(:draw_stairs(at(0, 0, level), :fore, :up)) }
+  plan.apply(:set_start(at(0, 0, from), Start { name: "Gangway", looking: :fore }))
+  plan.apply(:set_destination(at(0, 0, 1), "Bar"))
+  var desk = Desk.new(plan)
+  expect paragraphs(desk.press("w\r"))[2].ends_with("They ought to go ahead, and {words} to B.")
+}
+
+test "a watched walk tells each of the model's steps, and shows only the sign that's read" (
+  seed: u64,
+  choice: u8,
+) {
+  plan = maze(seed)
+  lines = model.sign_lines(plan)
+  var desk = Desk.new(plan)
+  found = desk.state.draft.survey
+  row = choice % found.journeys.size
+  journey = found.journeys[row]
+  name = found.signage.chart.destinations[journey.destination].name
+  start = found.signage.chart.walkways.nodes[found.signage.chart.origins[journey.origin].node].spot
+  walk = model.walks(plan, name).first_where(walk => walk.start == start) else panic("it's a walk")
+
+  var panel = desk.press("w{"\x1b[B".repeat(row)}\r")
+  for taken, visit in walk.visits {
+    expect desk.state.cursor == visit.spot
+    seen = lines.get((visit.spot, visit.from))
+    left = walk.visits[taken..].sum(later => later.move.length).with_noun("square", "squares")
+    is_told = seen is some(listed) and listed.any(line => line.name == name)
+    expect paragraphs(panel)[..3] == [
+      "Cabin to {name}",
+      "Looking {side_words(visit.from.opposite())}, with {left} to go.",
+      advice(plan, visit, is_told),
+    ]
+
+    rows = seen.map(listed => model.board(plan, visit.spot, visit.from, listed)) else []
+    expect screen.board(panel) == rows
+    panel = desk.press("l")
+  }
+
+  expect panel.has("They've arrived.") == not walk.visits.is_empty()
+}
+
+fn advice(plan: Ship, visit: model.Visit, is_told: Bool) -> Text {
+  var course = Text(model.turn(visit.from, visit.move).1)
+  if model.climb(plan, visit.spot, visit.move) is some(stairs) { course.add(", and {stairs}") }
+  if is_told { return "The sign says to go {course}." }
+  if not visit.has_choice { return "The only way on is {course}." }
+
+  reason = model.lapse_words(model.lapse(plan, visit.spot, visit.from))
+  "They have to guess, as {reason}. They ought to go {course}."
+}
+
+test "the list counts a walk's guesses, and tells one that has no route" {
+  var plan = crossroads()
+  draw(edit plan, at(0, 2), "f")
+  plan.apply(:wall_off(at(1, 0), :fore))
+  rows = screen_after(plan, "w").lines().map(line => line.words().list().join(" "))
+  for row in ["Gangway Bar 1 guess ", "Gangway Gym no route", "Gangway Spa 2 guesses"] {
+    expect rows.any(shown => shown.contains(row))
+  }
+}
