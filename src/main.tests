@@ -79,6 +79,74 @@ test "copies that edit one plan at the same time all keep their work" with scena
   })
 }
 
+test "of copies that save at the same moment, one has the file and the rest are rescued"
+    with scenarios {
+  scenarios.run(main, autostart: false, () => {
+    names = ["Lido", "Sun", "Sky"]
+    copies = [start("ship.json"), start("ship.json"), start("ship.json")]
+    codes = simulate(only: [], () => {
+      for index, process in copies { process.type_text("A{names[index]}\rq") }
+      copies.map(process => process.wait_for_exit(10m))
+    })
+
+    expect codes.count(code => code == 0) == 1 and codes.count(code => code == 1) == 2
+    kept =
+      ["ship.json", "unsaved-plans/1.json", "unsaved-plans/2.json"].map(path => deck_names(path)[1])
+    expect kept.sorted() == ["Lido", "Sky", "Sun"]
+    expect codes[names.find(kept[0]) else panic("it's one of them")] == 0
+  })
+}
+
+test "an undo, a redo, and a change in place of an undone one are each saved" with scenarios {
+  scenarios.run(main, autostart: false, () => {
+    process = start("ship.json")
+    for (keys, top_deck) in [
+      ("ALido\r", "Lido"),
+      ("u", "Deck 1"),
+      ("U", "Lido"),
+      ("uASun\r", "Sun"),
+    ] {
+      process.type_text(keys)
+      expect becomes_true(1s, () => deck_names("ship.json").last() == top_deck)
+    }
+  })
+}
+
+test "a plan that can't be saved is rescued however the program ends" with scenarios {
+  ending = each("Ctrl-C", "SIGTERM", "SIGHUP")
+  scenarios.run(main, autostart: false, () => {
+    process = start("ship.json")
+    write_file("ship.json", "someone else's")
+    press(process, "ALido\r", "Not saved: another program")
+    match ending {
+      "Ctrl-C" => process.type_text("\x03")
+      "SIGTERM" => process.signal(:term)
+      else => process.signal(:hup)
+    }
+
+    code = match ending {
+      "Ctrl-C" => 1
+      "SIGTERM" => 143
+      else => 129
+    }
+
+    expect process.wait_for_exit(10s) == code
+    expect read_file("ship.json") == "someone else's"
+    expect deck_names("unsaved-plans/1.json") == ["Deck 1", "Lido"]
+  })
+}
+
+test "a plan that can't be read isn't taken for a new one" with scenarios {
+  scenarios.run(main, autostart: false, () => {
+    write_file("ship.json", sample.ferry().to_json())
+    main_host().edit_disk(disk => disk.denied = ["ship.json"])
+    refused = run_command("ship.json")
+    expect refused.exit_code == 1 and refused.stderr.contains("can't read the plan")
+    main_host().edit_disk(disk => disk.denied = [])
+    expect read_file("ship.json") == sample.ferry().to_json()
+  })
+}
+
 test "a full disk is reported, and the plan is saved once there's room" with scenarios {
   scenarios.run(main, autostart: false, () => {
     process = start("ship.json")
@@ -139,6 +207,15 @@ test "an export never replaces the plan, and says if it fails" with scenarios {
     press(start("signs.txt"), "e", "would replace the plan")
     press(start("signs.txt --export nowhere/out.txt"), "e", "Not exported")
     expect deck_names("signs.txt") == ["Deck 1"]
+  })
+}
+
+test "an export doesn't replace the plan under another name for it" with scenarios {
+  name = each("ship.json", "./ship.json", "plans/../ship.json")
+  scenarios.run(main, autostart: false, () => {
+    write_file("plans/notes.txt", "")
+    press(start("ship.json --export {name}"), "e", "would replace the plan")
+    expect deck_names("ship.json") == ["Deck 1"]
   })
 }
 
