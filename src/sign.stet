@@ -31,6 +31,30 @@ pub spec fn shortens_the_walk(chart: Chart, node: Size, facing: Side, line: Line
     and after + way.length == before
 }
 
+// Whether each destination that can be reached has a line, or else was left off a sign that's full
+// of lines that are needed at least as much. A sign isn't filled by saying one thing twice.
+pub spec fn is_well_filled(chart: Chart, written: Sign, line_count: LineCount) -> Bool {
+  is_complete = every index, destination in chart.destinations {
+    if destination.is_beyond(written.node) {
+      written.lines.any(line => line.destination == index)
+        or written.left_off.any(line => line.destination == index)
+    }
+  }
+
+  is_complete and has_no_repeats(written.lines) and every dropped in written.left_off {
+    written.lines.size == line_count
+      and every line in written.lines { line.need.choosing >= dropped.need.choosing }
+  }
+}
+
+spec fn has_no_repeats(lines: [Line]) -> Bool {
+  every line in lines {
+    lines.count(other => other.destination == line.destination) == 1
+  }
+}
+
+spec fn has_its_need(line: Line, needs: [Need]) -> Bool { needs.get(line.destination) == line.need }
+
 // `needs` has an entry for each of the chart's destinations.
 pub fn Sign.write(
   chart: Chart,
@@ -44,6 +68,10 @@ pub fn Sign.write(
   claim result.node == node and result.facing == facing
   claim result.lines.size <= line_count
   claim every line in result.lines { shortens_the_walk(chart, node, facing, line) }
+
+  claim is_well_filled(chart, result, line_count)
+  claim every line in result.lines { has_its_need(line, needs) }
+  claim every line in result.left_off { has_its_need(line, needs) }
 
   // A destination that can be reached is left off only if the sign is full of ones that are needed
   // at least as much.
@@ -68,6 +96,7 @@ fn possible_lines(chart: Chart, node: Size, facing: Side, needs: [Need]) -> List
     shortens_the_walk(chart, node, facing, line) and line.need == needs[line.destination]
   }
 
+  claim has_no_repeats(result)
   claim every index, destination in chart.destinations {
     if destination.is_beyond(node) { result.any(line => line.destination == index) }
   }
@@ -75,6 +104,9 @@ fn possible_lines(chart: Chart, node: Size, facing: Side, needs: [Need]) -> List
   reader = Stance { node, looking: facing.opposite() }
   var lines = List<Line>()
   for destination, need in needs {
+    invariant every line in lines { line.destination < destination }
+    invariant has_no_repeats(lines)
+
     way = chart.best_way(reader, destination) else continue
     arrow = reader.looking.arrow_to(way.side)
     lines.push(Line { destination, arrow, stairs_to: way.stairs_to, need })

@@ -2,12 +2,18 @@
 import ./chart { Chart, Stance }
 import ./compass { Side }
 import ./ship { Ship }
-import ./sign { Need, Sign, shortens_the_walk }
+import ./sign { Need, Sign, is_well_filled, shortens_the_walk }
 
 // The signs are by their node and the side that they face, and in that order. The screen, the
 // stranger and the export all take their wording from here.
 pub type Signage { pub readonly chart: Chart, pub readonly signs: Map<(Size, Side), Sign> }
   claim every (node, facing), each_sign in @signs { is_sound(@chart, node, facing, each_sign) }
+  // Every sign that's hung is written.
+  claim every index, node in @chart.walkways.nodes {
+    every facing: Side {
+      if node.square.signs.get(facing) is not none { @signs.has((index, facing)) }
+    }
+  }
 
 pub spec fn is_sound(chart: Chart, node: Size, facing: Side, written: Sign) -> Bool {
   written.node == node
@@ -15,6 +21,7 @@ pub spec fn is_sound(chart: Chart, node: Size, facing: Side, written: Sign) -> B
     and node < chart.walkways.nodes.size
     and chart.walkways.nodes[node].square.signs.get(facing) is some(line_count)
     and written.lines.size <= line_count
+    and is_well_filled(chart, written, line_count)
     and every line in written.lines { shortens_the_walk(chart, node, facing, line) }
 }
 
@@ -33,6 +40,12 @@ pub fn Signage.new(plan: Ship) -> Signage {
 // Each route is counted to its end, even past a junction where guidance runs out. That way, mending
 // one junction doesn't uncover needs at signs that seemed to be finished.
 fn count_needs(ways: Chart) -> Map<(Size, Side), List<Need>> {
+  claim every index, node in ways.walkways.nodes {
+    every facing: Side {
+      if node.square.signs.get(facing) is not none { result.has((index, facing)) }
+    }
+  }
+
   var needs = Map<(Size, Side), List<Need>>()
   for index, node in ways.walkways.nodes {
     for facing in node.square.signs.sides() {
