@@ -106,8 +106,18 @@ pub fn Origin.stance(self) -> Stance {
 
 pub fn stance_after(way: Way) -> Stance { Stance { node: way.to, looking: way.looking_after() } }
 
+// How many ways don't lead straight back, or at the very start how many there are in all.
+pub spec fn choice_count(chart: Chart, stance: Stance) -> Int {
+  node = chart.walkways.nodes.get(stance.node) else return 0
+  node.ways.count(way => {
+    stance.is_setting_out or way.side.dx != -stance.looking.dx or way.side.dy != -stance.looking.dy
+  })
+}
+
 // The ways that someone here would think of taking. Only at the very start is going back one.
 pub fn Chart.choices(self, stance: Stance) -> List<Way> {
+  claim result.size == choice_count(self, stance)
+
   node = @walkways.nodes[stance.node]
   if stance.is_setting_out { node.ways } else { node.ways_on(stance.looking) }
 }
@@ -136,8 +146,28 @@ pub fn Chart.best_way(self, stance: Stance, destination: Size) -> Way? {
 
 // Each stance from which a well-guided stranger has further to go, in order.
 pub fn Chart.route(self, origin: Origin, destination: Size) -> List<Stance> {
+  require origin.node < @walkways.nodes.size, destination < @destinations.size
+
+  // It begins at the origin, keeps to the best ways, and goes on until it arrives.
+  claim result.first()
+    == if @destinations[destination].is_beyond(origin.node) { origin.stance() } else { none }
+  claim every index, stance in result {
+    stance.node < @walkways.nodes.size
+      and @best_way(stance, destination) is some(way)
+      and result.get(index + 1)
+        == if @destinations[destination].is_beyond(way.to) { stance_after(way) } else { none }
+  }
+
   var stances = List<Stance>(), stance = origin.stance()
   while @best_way(stance, destination) is some(way) {
+    invariant stance.node < @walkways.nodes.size
+    invariant (stances.first() else stance) == origin.stance()
+    invariant every index, earlier in stances {
+      earlier.node < @walkways.nodes.size
+        and @best_way(earlier, destination) is some(taken)
+        and (stances.get(index + 1) else stance) == stance_after(taken)
+    }
+
     stances.push(stance)
     stance = stance_after(way)
   }

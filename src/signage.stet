@@ -1,5 +1,5 @@
 // All of a ship's signs, each filled with the destinations that are most needed where it hangs.
-import ./chart { Chart, Stance }
+import ./chart { Chart, Origin, Stance, choice_count }
 import ./compass { Side }
 import ./ship { Ship }
 import ./sign { Need, Sign, is_well_filled, shortens_the_walk }
@@ -8,6 +8,7 @@ import ./sign { Need, Sign, is_well_filled, shortens_the_walk }
 // stranger and the export all take their wording from here.
 pub type Signage { pub readonly chart: Chart, pub readonly signs: Map<(Size, Side), Sign> }
   claim every (node, facing), each_sign in @signs { is_sound(@chart, node, facing, each_sign) }
+  claim every place, each_sign in @signs { has_the_most_needed(@chart, place, each_sign) }
   // Every sign that's hung is written.
   claim every index, node in @chart.walkways.nodes {
     every facing: Side {
@@ -23,6 +24,40 @@ pub spec fn is_sound(chart: Chart, node: Size, facing: Side, written: Sign) -> B
     and written.lines.size <= line_count
     and is_well_filled(chart, written, line_count)
     and every line in written.lines { shortens_the_walk(chart, node, facing, line) }
+}
+
+// Whether nothing that can be reached, and isn't on the sign, is needed more than something that
+// is.
+spec fn has_the_most_needed(chart: Chart, place: (Size, Side), written: Sign) -> Bool {
+  every index, destination in chart.destinations {
+    if destination.is_beyond(place.0) and not written.lines.any(line => line.destination == index) {
+      every line in written.lines {
+        need_at(chart, place, line.destination, chart.origins)
+          >= need_at(chart, place, index, chart.origins)
+      }
+    }
+  }
+}
+
+// What a destination's walks count for at a sign: its weight, for each time that one from these
+// origins comes face to face with the sign and has a choice to make.
+spec fn need_at(chart: Chart, place: (Size, Side), destination: Size, origins: [Origin]) -> Int {
+  goal = chart.destinations.get(destination) else return 0
+  origins.sum(origin => {
+    goal.importance.weight
+      * choices_at(chart, place, known_route(chart, origin, destination) else [])
+  })
+}
+
+spec fn choices_at(chart: Chart, place: (Size, Side), route: [Stance]) -> Int {
+  route.count(stance => {
+    (stance.node, stance.looking.opposite()) == place and choice_count(chart, stance) > 1
+  })
+}
+
+// A proof can add up the results of a call only if they're optional, as it might not return.
+fn known_route(chart: Chart, origin: Origin, destination: Size) -> List<Stance>? {
+  chart.route(origin, destination)
 }
 
 pub fn Signage.new(plan: Ship) -> Signage {
@@ -46,6 +81,12 @@ fn count_needs(ways: Chart) -> Map<(Size, Side), List<Need>> {
     }
   }
 
+  claim every place, at_sign in result {
+    at_sign.size == ways.destinations.size and every index in 0..at_sign.size {
+      at_sign[index].choosing == need_at(ways, place, index, ways.origins)
+    }
+  }
+
   var needs = Map<(Size, Side), List<Need>>()
   for index, node in ways.walkways.nodes {
     for facing in node.square.signs.sides() {
@@ -54,8 +95,16 @@ fn count_needs(ways: Chart) -> Map<(Size, Side), List<Need>> {
   }
 
   for index, destination in ways.destinations {
-    for origin in ways.origins {
-      for stance in ways.route(origin, index) {
+    invariant is_counted_up_to(ways, needs, index, [], [])
+
+    for done, origin in ways.origins {
+      invariant is_counted_up_to(ways, needs, index, ways.origins[..done], [])
+
+      route = ways.route(origin, index)
+      prove known_route(ways, origin, index) == route
+      for taken, stance in route {
+        invariant is_counted_up_to(ways, needs, index, ways.origins[..done], route[..taken])
+
         edit at_sign = needs.get((stance.node, stance.looking.opposite())) else continue
         at_sign[index].passing += destination.importance.weight
         if ways.choices(stance).size > 1 {
@@ -66,6 +115,30 @@ fn count_needs(ways: Chart) -> Map<(Size, Side), List<Need>> {
   }
 
   needs
+}
+
+// Whether `needs` has all the walks to earlier destinations, those to this one from `origins`, this
+// much of the next one's route, and nothing else.
+spec fn is_counted_up_to(
+  chart: Chart,
+  needs: Map<(Size, Side), List<Need>>,
+  destination: Size,
+  origins: [Origin],
+  route: [Stance],
+) -> Bool {
+  every place, at_sign in needs {
+    at_sign.size == chart.destinations.size and every index, goal in chart.destinations {
+      at_sign[index].choosing
+        == if index < destination {
+          need_at(chart, place, index, chart.origins)
+        } else if index == destination {
+          need_at(chart, place, index, origins)
+            + goal.importance.weight * choices_at(chart, place, route)
+        } else {
+          0
+        }
+    }
+  }
 }
 
 // The sign that someone can read from where they stand.

@@ -1,5 +1,5 @@
 // An imaginary passenger, who knows nothing about the ship but what its signs say.
-import ./chart { Origin, Stance, stance_after }
+import ./chart { Origin, Stance, choice_count, stance_after }
 import ./distances { is_shortest }
 import ./sign { Line }
 import ./signage { Signage }
@@ -40,7 +40,7 @@ pub fn next_step(signage: Signage, stance: Stance, destination: Size) -> Step {
   }
 
   claim (result.cue is :guess(_))
-    == (not is_told(signage, stance, destination) and signage.chart.choices(stance).size != 1)
+    == (not is_told(signage, stance, destination) and choice_count(signage.chart, stance) != 1)
 
   node = signage.chart.walkways.nodes[stance.node]
   seen = signage.sign_facing(stance)
