@@ -26,6 +26,11 @@ spec fn is_told(signage: Signage, stance: Stance, destination: Size) -> Bool {
     and seen.lines.any(line => line.destination == destination)
 }
 
+// Whether there's no one way on, and no sign that they can read names their destination.
+pub spec fn must_guess(signage: Signage, stance: Stance, destination: Size) -> Bool {
+  not is_told(signage, stance, destination) and choice_count(signage.chart, stance) != 1
+}
+
 // A stranger who has to guess is made to guess right, so that one walk finds all of its gaps.
 pub fn next_step(signage: Signage, stance: Stance, destination: Size) -> Step {
   require stance.node < signage.chart.walkways.nodes.size
@@ -39,8 +44,7 @@ pub fn next_step(signage: Signage, stance: Stance, destination: Size) -> Step {
       and line.follow(signage.chart.walkways.nodes[stance.node], stance.looking) == result.way
   }
 
-  claim (result.cue is :guess(_))
-    == (not is_told(signage, stance, destination) and choice_count(signage.chart, stance) != 1)
+  claim (result.cue is :guess(_)) == must_guess(signage, stance, destination)
 
   node = signage.chart.walkways.nodes[stance.node]
   seen = signage.sign_facing(stance)
@@ -66,9 +70,31 @@ pub fn next_step(signage: Signage, stance: Stance, destination: Size) -> Step {
 
 // Has no steps if the stranger is there already, or if there's no way to get there.
 pub fn walk(signage: Signage, origin: Origin, destination: Size) -> List<Step> {
+  require destination < signage.chart.destinations.size
+
+  // It begins at the origin, each step begins where the last one ended, and it ends on arriving.
+  spec place = signage.chart.destinations[destination]
+  claim result.first()?.stance == if place.is_beyond(origin.node) { origin.stance() } else { none }
+  claim every index, step in result {
+    result.get(index + 1)?.stance
+      == if place.is_beyond(step.way.to) { stance_after(step.way) } else { none }
+  }
+
+  claim every step in result {
+    step.stance.node < signage.chart.walkways.nodes.size
+      and is_shortest(step.way, step.stance.node, place.remaining)
+      and (step.cue is :guess(_)) == must_guess(signage, step.stance, destination)
+  }
+
   goal = signage.chart.destinations[destination]
   var steps = List<Step>(), stance = origin.stance()
   while goal.is_beyond(stance.node) {
+    invariant (steps.first()?.stance else stance) == origin.stance()
+    invariant every index, earlier in steps {
+      (steps.get(index + 1)?.stance else stance) == stance_after(earlier.way)
+        and goal.is_beyond(earlier.stance.node)
+    }
+
     step = next_step(signage, stance, destination)
     if not is_shortest(step.way, stance.node, goal.remaining) { panic("a stranger went astray") }
     stance = stance_after(step.way)
