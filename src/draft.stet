@@ -17,6 +17,13 @@ pub type Draft {
   done: List<Frozen<Revision>> = [],
   undone: List<Frozen<Revision>> = [],
 }
+  // The signs and gaps are never those of an earlier plan.
+  claim identical(@survey.value, Survey.new(@plan.value))
+  // A plan is saved when its version is new, so no change may go uncounted.
+  claim every method {
+    @version > old @version
+      or (@version == old @version and identical(@plan.value, old @plan.value))
+  }
 
 pub fn Draft.new(take plan: Ship) -> Draft {
   original = Frozen.of(plan)
@@ -25,6 +32,8 @@ pub fn Draft.new(take plan: Ship) -> Draft {
 
 // Makes all of the changes, or fails as `Ship.apply` does and makes none.
 pub fn Draft.revise(edit self, take changes: List<Change>, cursor: Spot) {
+  claim if fails { identical(self, old self) }
+
   var revised = @plan.value
   for change in changes { revised.apply(change) }
   if revised == @plan.value { return }
