@@ -4,7 +4,7 @@ import ./compass { Side }
 import ./deck { Name }
 import ./distances { Network, are_exact, is_shortest }
 import ./ship { Importance, Ship }
-import ./walkways { Node, Walkways, Way }
+import ./walkways { Node, Walkways, Way, are_squares_of, is_drawn }
 
 // Squares that have the same name are doors of one destination, and the nearest will do.
 pub data Destination {
@@ -36,7 +36,27 @@ pub type Chart {
     are_exact(@walkways.nodes, destination.doors, destination.remaining)
   }
 
+// Whether the chart has the plan's squares and starting points, and no way that isn't drawn.
+pub spec fn is_chart_of(chart: Chart, plan: Ship) -> Bool {
+  nodes = chart.walkways.nodes
+  are_squares_of(nodes, plan) and are_origins_of(chart.origins, nodes) and every node in nodes {
+    every way in node.ways { is_drawn(nodes, node, way) }
+  }
+}
+
+spec fn are_origins_of(origins: [Origin], nodes: [Node]) -> Bool {
+  are_starts = every origin in origins {
+    nodes.get(origin.node) is some(node) and node.square.start?.looking == origin.looking
+  }
+
+  are_starts and every index, node in nodes {
+    if node.square.start is not none { origins.any(origin => origin.node == index) }
+  }
+}
+
 pub fn Chart.new(plan: Ship) -> Chart {
+  claim is_chart_of(result, plan)
+
   ways = Walkways.new(plan)
   network = Network.new(ways.nodes)
   var destinations = List<Destination>()
@@ -91,6 +111,8 @@ fn unsigned_along(way: Way, nodes: [Node], remaining: [Int?], unsigned_ahead: [S
 }
 
 fn origins_among(nodes: [Node]) -> List<Origin> {
+  claim are_origins_of(result, nodes)
+
   var origins = List<Origin>()
   for index, node in nodes {
     start = node.square.start else continue

@@ -1,5 +1,5 @@
 // All of a ship's signs, each filled with the destinations that are most needed where it hangs.
-import ./chart { Chart, Origin, Stance, choice_count }
+import ./chart { Chart, Origin, Stance, choice_count, is_chart_of }
 import ./compass { Side }
 import ./ship { Ship }
 import ./sign { Need, Sign, is_well_filled, shortens_the_walk }
@@ -61,6 +61,8 @@ fn known_route(chart: Chart, origin: Origin, destination: Size) -> List<Stance>?
 }
 
 pub fn Signage.new(plan: Ship) -> Signage {
+  claim is_chart_of(result.chart, plan)
+
   ways = Chart.new(plan)
   var signs = Map<(Size, Side), Sign>()
   for (node, facing), needs in count_needs(ways) {

@@ -1,5 +1,5 @@
 // Walks a stranger from every starting point to every destination, and gathers where they guessed.
-import ./chart { Origin }
+import ./chart { Origin, is_chart_of }
 import ./compass { Side }
 import ./ship { Ship, Spot }
 import ./signage { Signage }
@@ -80,6 +80,8 @@ spec fn is_truthful(signs: Signage, journey: Journey) -> Bool {
 }
 
 pub fn Survey.new(plan: Ship) -> Survey {
+  claim is_chart_of(result.signage.chart, plan)
+
   signs = Signage.new(plan)
   var journeys = List<Journey>(), gaps = Gaps {}
   for destination, goal in signs.chart.destinations {

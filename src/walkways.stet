@@ -34,26 +34,95 @@ pub fn Node.ways_on(self, looking: Side) -> List<Way> {
 // Nodes are in order from the bottom deck up, and on each from the stern to the bow.
 pub type Walkways { pub readonly nodes: List<Node>, by_spot: Map<Spot, Size> }
 
+// Whether the nodes are the plan's squares, with all that's on them.
+pub spec fn are_squares_of(nodes: [Node], plan: Ship) -> Bool {
+  are_drawn = every node in nodes {
+    plan.decks.get(node.spot.deck) is some(drawn)
+      and drawn.squares.get(node.spot.point) == node.square
+  }
+
+  are_drawn and every level, drawn in plan.decks {
+    every point, _ in drawn.squares {
+      nodes.any(node => node.spot.deck == level and node.spot.point == point)
+    }
+  }
+}
+
+// Whether a way leaves by a corridor for the next square, or by stairs for the deck that it names.
+pub spec fn is_drawn(nodes: [Node], from: Node, way: Way) -> Bool {
+  to = nodes.get(way.to) else return false
+  match way.stairs_to {
+    none => from.square.exits.get(way.side) == :corridor
+      and to.spot.deck == from.spot.deck
+      and to.spot.point.x == from.spot.point.x + way.side.dx
+      and to.spot.point.y == from.spot.point.y + way.side.dy
+    some(level) => from.square.exits.get(way.side) == :stairs
+      and to.square.exits.get(way.side) == :stairs
+      and to.spot.deck == level
+      and to.spot.point == from.spot.point
+  }
+}
+
 pub fn Walkways.new(plan: Ship) -> Walkways {
+  claim are_squares_of(result.nodes, plan)
+  claim every node in result.nodes {
+    every way in node.ways { is_drawn(result.nodes, node, way) }
+  }
+
+  spots = spots_of(plan)
+  var by_spot = Map<Spot, Size>()
+  for node, spot in spots {
+    invariant every found, index in by_spot { spots.get(index) == found }
+
+    by_spot[spot] = node
+  }
+
+  nodes = spots.map(spot => {
+    Node { spot, square: plan.square(spot), ways: ways_from(plan, spot, by_spot) }
+  })
+
+  prove every index, spot in spots {
+    nodes[index].spot == spot and nodes[index].square == plan.square(spot)
+  }
+
+  Walkways { nodes, by_spot }
+}
+
+fn spots_of(plan: Ship) -> List<Spot> {
+  claim every spot in result {
+    plan.decks.get(spot.deck) is some(drawn) and drawn.squares.has(spot.point)
+  }
+
+  claim every level, drawn in plan.decks {
+    every point, _ in drawn.squares { result.has(Spot { deck: level, point }) }
+  }
+
   var spots = List<Spot>()
   for level, each_deck in plan.decks {
     for point, _ in each_deck.squares { spots.push(Spot { deck: level, point }) }
   }
 
   spots.sort_by(spot => (spot.deck, spot.point.x, spot.point.y))
-  var by_spot = Map<Spot, Size>()
-  for node, spot in spots { by_spot[spot] = node }
-
-  nodes = spots.map(spot => {
-    Node { spot, square: plan.square(spot), ways: ways_from(plan, spot, by_spot) }
-  })
-
-  Walkways { nodes, by_spot }
+  spots
 }
 
 pub fn Walkways.find(self, spot: Spot) -> Size? { @by_spot.get(spot) }
 
 fn ways_from(plan: Ship, spot: Spot, by_spot: Map<Spot, Size>) -> List<Way> {
+  require spot.deck < plan.decks.size
+
+  claim every way in result {
+    match way.stairs_to {
+      none => plan.decks[spot.deck].exit(spot.point, way.side) == :corridor
+        and spot.point.next(way.side) is some(point)
+        and by_spot.get(Spot { ..spot, point }) == way.to
+      some(level) => plan.decks[spot.deck].exit(spot.point, way.side) == :stairs
+        and level < plan.decks.size
+        and plan.decks[level].exit(spot.point, way.side) == :stairs
+        and by_spot.get(Spot { ..spot, deck: level }) == way.to
+    }
+  }
+
   var ways = List<Way>()
   for side in Side.all {
     match plan.decks[spot.deck].exit(spot.point, side) else continue {
@@ -75,6 +144,10 @@ fn ways_from(plan: Ship, spot: Spot, by_spot: Map<Spot, Size>) -> List<Way> {
 
 // The other decks that the stairs on this side reach without a break.
 fn decks_served(plan: Ship, spot: Spot, side: Side) -> List<Size> {
+  claim every level in result {
+    level < plan.decks.size and plan.decks[level].exit(spot.point, side) == :stairs
+  }
+
   has_stairs = plan.decks.map(each_deck => each_deck.exit(spot.point, side) == :stairs)
   var level = spot.deck, served = List<Size>()
   while level > 0 and has_stairs[level - 1] { level -= 1 }
