@@ -34,6 +34,9 @@ const save_delay = 500ms
 // With the mouse off, a sign's wording can be selected and copied.
 const screen_options = ui.Options { uses_mouse: false, uses_alt: false }
 
+// A file is written only by these, so nothing can go round the checks that they make.
+claim never uses files except [files.read, plan_file.PlanFile.save, plan_file.rescue, export]
+
 data Failure { message: LogLine }
 
 // `saved_version` is the version of the draft that the file holds.
@@ -70,6 +73,14 @@ fn open(options: Options) -> (Ship, PlanFile) {
 fn Editor.is_saved(self) -> Bool { @saved_version == @app.draft.version }
 
 fn Editor.save(edit self, path: Path) {
+  claim if succeeds {
+    @is_saved()
+      and any PlanFile.save(_, _, saved) returned _ { identical(saved, @app.draft.plan.value) }
+  }
+
+  claim if fails { @saved_version == old @saved_version }
+  claim identical(@app.draft, old @app.draft)
+
   @file.save(path, @app.draft.plan.value)
   @saved_version = @app.draft.version
   @app.save_failure = none
@@ -89,6 +100,13 @@ fn Editor.autosave(edit self, path: Path) {
 }
 
 fn Editor.save_or_rescue(edit self, path: Path) {
+  // Unsaved work ends up in the plan's file, in a rescued copy or on the terminal.
+  claim (old self).is_saved()
+    or PlanFile.save returned _
+    or plan_file.rescue returned _
+    or Console.print called
+  claim if succeeds { @is_saved() }
+
   if @is_saved() { return }
 
   @save(path) catch e {
@@ -105,6 +123,12 @@ fn Editor.save_or_rescue(edit self, path: Path) {
 
 // Returns what to tell the user.
 fn export(state: App, options: Options) -> Text {
+  claim before io.save(target, _) {
+    last io.is_same_file(target, options.plan.path()) returned false
+  }
+
+  claim never uses files except [files.read, io.save]
+
   path: Path = if options.export is some(file) { file.path() } else { "signs.txt" }
   {
     if io.is_same_file(path, options.plan.path()) {
@@ -143,6 +167,10 @@ fn run_on_screen(edit editor: Editor, options: Options) -> ui.Ending {
 }
 
 fn run(options: Options) -> u8 {
+  // However the screen ends, the work is then saved or rescued.
+  claim after run_on_screen(_, _) returned _ { Editor.save_or_rescue called }
+  claim after run_on_screen(_, _) failed _ { Editor.save_or_rescue called }
+
   (plan, file) = open(options)
   if options.print {
     io.write_stdout(wording.schedule(plan, Survey.new(plan))) catch e {

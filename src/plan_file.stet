@@ -15,6 +15,9 @@ pub fn PlanFile.plan(self) -> Ship? { Ship.from_json(try @contents.bytes) }
 
 // Fails with `:changed`, and writes nothing, if someone else has changed the file.
 pub fn PlanFile.save(edit self, path: Path, plan: Ship) {
+  claim never uses files except [files.read, Snapshot.replace_if_unchanged]
+  claim if succeeds { Snapshot.replace_if_unchanged returned _ }
+
   bytes = plan.to_json().into_bytes()
   @contents.value.replace_if_unchanged(path, bytes) catch e {
     // A save can fail after its bytes are in place, and the next mustn't take them for someone
@@ -29,6 +32,9 @@ pub fn PlanFile.save(edit self, path: Path, plan: Ship) {
 
 // Saves a plan that its own file won't take under a name that's free, and returns that name.
 pub fn rescue(plan: Ship) -> Text {
+  claim never uses files except [io.make_folders, io.save_new]
+  claim if succeeds { io.save_new returned _ }
+
   io.make_folders("unsaved-plans")
   var number = 0
   loop {
