@@ -103,7 +103,6 @@ fn count_needs(ways: Chart) -> Map<(Size, Side), List<Need>> {
       invariant is_counted_up_to(ways, needs, index, ways.origins[..done], [])
 
       route = ways.route(origin, index)
-      prove known_route(ways, origin, index) == route
       for taken, stance in route {
         invariant is_counted_up_to(ways, needs, index, ways.origins[..done], route[..taken])
 
