@@ -126,7 +126,14 @@ pub fn Origin.stance(self) -> Stance {
   Stance { node: @node, looking: @looking, is_setting_out: true }
 }
 
-pub fn stance_after(way: Way) -> Stance { Stance { node: way.to, looking: way.looking_after() } }
+pub fn stance_after(way: Way) -> Stance {
+  // They look on along a corridor, and have their back to the stairs that they've come out of.
+  claim result.node == way.to and not result.is_setting_out
+  claim (result.looking.dx, result.looking.dy)
+    == if way.stairs_to is none { (way.side.dx, way.side.dy) } else { (-way.side.dx, -way.side.dy) }
+
+  Stance { node: way.to, looking: way.looking_after() }
+}
 
 // How many ways don't lead straight back, or at the very start how many there are in all.
 pub spec fn choice_count(chart: Chart, stance: Stance) -> Int {

@@ -101,10 +101,11 @@ fn Editor.autosave(edit self, path: Path) {
 
 fn Editor.save_or_rescue(edit self, path: Path) {
   // Unsaved work ends up in the plan's file, in a rescued copy or on the terminal.
+  spec work = old @app.draft.plan.value
   claim (old self).is_saved()
-    or PlanFile.save returned _
-    or plan_file.rescue returned _
-    or Console.print called
+    or any PlanFile.save(_, _, saved) returned _ { identical(saved, work) }
+    or any plan_file.rescue(rescued) returned _ { identical(rescued, work) }
+    or Console.print(work.to_json()) called
   claim if succeeds { @is_saved() }
 
   if @is_saved() { return }

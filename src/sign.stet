@@ -16,6 +16,10 @@ pub data Sign { node: Size, facing: Side, lines: List<Line>, left_off: List<Line
 
 // The way that this line sends someone who reads it here, while looking that way.
 pub fn Line.follow(self, node: Node, looking: Side) -> Way? {
+  claim if result is some(way) {
+    node.ways.has(way) and looking.arrow_to(way.side) == @arrow and way.stairs_to == @stairs_to
+  }
+
   node.ways.first_where(way => way.side == looking.turned(@arrow) and way.stairs_to == @stairs_to)
 }
 
@@ -68,7 +72,6 @@ pub fn Sign.write(
   claim result.node == node and result.facing == facing
   claim result.lines.size <= line_count
   claim every line in result.lines { shortens_the_walk(chart, node, facing, line) }
-
   claim is_well_filled(chart, result, line_count)
   claim every line in result.lines { has_its_need(line, needs) }
   claim every line in result.left_off { has_its_need(line, needs) }
