@@ -28,16 +28,18 @@
 - A corridor square is 1 long. A climb is 1, plus 3 for each deck.
 - Of equally short ways, an arrow takes the one with fewer junctions that have no sign facing the
   walker, whether or not those signs have room. Then it prefers ahead, then a turn, then back.
+  Any tie that's left goes to forward, starboard, aft and port in that order, and then the lower deck.
 - Squares with the same destination name, whatever its case, are one destination. The nearest will do.
 - A walk counts 1 for a normal destination, 3 for a busy one and 10 for a vital one. It counts along
   its whole route, even after a guess. Importance stays with the name if the destination is moved.
 - Lines that no choice needs go to walks that pass the sign, and then to what isn't behind the reader,
   what's important and what's near. Remaining ties go by name.
 - A sign holds 1 to 9 lines. A new one holds 4, or as many as were last chosen. A square has at most
-  one sign facing each way, and a name takes one line however long it is.
+  one sign facing each way, and a name takes one line however long it is, though the panel may wrap it.
 - No two decks have the same name. A deck that's added between two others takes their stairs through.
 - Undo goes back to when the program was started.
 - An export replaces its file without asking, unless that file is the plan.
-- A plan that another program has changed is never overwritten. If the plan can't be saved when the
-  program ends, it goes to `unsaved-plans/N.json` in the working folder, or failing that is printed,
-  and the exit code is 1.
+- A plan that another program has changed is never overwritten. Copies of this program take turns
+  to save, but any other program's write is only looked for just before each save.
+- If the plan can't be saved when the program ends, it goes to `unsaved-plans/N.json` in the working
+  folder, or failing that is printed. The exit code is then 1, unless a signal ended the program.

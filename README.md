@@ -44,24 +44,43 @@ shows it as `◄`, on the side that they come from. On a sign, ↑ is ahead and 
 
 ## What's proved, and what's tested
 
-Proved, for every ship:
-- No sign has more lines than it holds.
-- Someone who faces a sign and turns as an arrow says takes a corridor or stairs that begins a
-  shortest walk, so they always have less far to go. Left and right are theirs, and not the plan's.
-- A stranger reads only a sign that's on their square and faces them.
-- At each step, a stranger guesses just when they have a choice of ways, and no such sign names
-  their destination.
+Proved for every ship, of the signs and gaps that the screen and the export are made from:
+- They're those of the plan as it is now, after any edit, undo or redo. Every sign that's hung is
+  written.
+- No sign has more lines than it holds, or names a destination twice.
+- Someone who faces a sign and turns as an arrow says takes a corridor or stairs that's drawn there
+  and begins a shortest walk, so they always have less far to go. Left and right are theirs, and not
+  the plan's.
 - A sign leaves off a destination that can be reached only if it's full of ones that are needed
-  there at least as much. Counting those needs is only tested.
+  there at least as much. A need is the number of best routes, from all the starting points, that
+  have a choice to make while facing the sign, times the destination's weight.
+- A stranger reads only a sign that's on their square and faces them. They guess just when they have
+  no single way on, and no such sign names their destination.
+- There's a gap wherever the stranger from any starting point has to guess, however often they've
+  guessed before, and nowhere else. A walk is called guided only if it arrives with no guess.
 
-Checked each time the plan changes: the remaining walks are the shortest that there are. It's proved
-that the check passes only the true lengths.
+Proved of saving:
+- The editor doesn't end with unsaved changes until the plan has been saved, copied to
+  `unsaved-plans/` or printed. That says nothing of a kill, a power cut or a panic outside the screen.
+- Only a save, a rescue and an export write files. A save goes through the library's check that the
+  file is unchanged, a rescue only makes a new file, and an export first checks that its file isn't
+  the plan.
 
-Only tested:
-- Turning the drawing into corridors, stairs and a stranger's choices, that every sign you hang is
-  written, and gathering the guesses into marks. These are compared with a plain model on generated
-  ships. Marks after a stranger's first guess are tested by examples.
-- The exported text. Each arrow in it is followed on a ship of 18 decks, 6,900 squares, 100 starting
-  points and 100 destinations, where an edit takes about 0.15 s.
-- The screen, the keys and undo.
-- Saving, with a full disk, a power cut, signals, and several copies of the program on one file.
+Checked each time the plan changes: the remaining walks are the shortest that there are, and no
+stranger's step strays from one. It's proved that the first check passes only the true lengths. The
+proofs above are about the edits that get past these checks. It's only tested that they all do.
+
+Only tested, against a plain model on generated ships and by examples:
+- That every corridor and flight that's drawn can be taken, how long each is, and which squares are
+  a destination's doors. "Shortest" and "can be reached" rest on these.
+- The weights 1, 3 and 10, ties between ways or between lines, and that a stranger walks the very
+  route that was counted for them.
+- A gap's reason, its count of walks, whether it's a first guess, and the order of the gaps.
+- All that you see: the map's marks and signs, the panel, a watched walk, the questions and the keys.
+- The exported text. Each arrow in it is also followed on a ship of 18 decks, 6,900 squares, 100
+  starting points and 100 destinations, where an edit takes about 0.15 s.
+
+Also only tested:
+- What each edit, undo and redo does to the plan.
+- That a saved plan reads back, and that it's saved as you work, with a full disk, a power cut,
+  signals, and several copies of the program saving one file at the same moment.
