@@ -61,7 +61,8 @@ Proved for every ship, of the signs and gaps that the screen and the export are 
 
 Proved of saving:
 - The editor doesn't end with unsaved changes until the plan has been saved, copied to
-  `unsaved-plans/` or printed. That says nothing of a kill, a power cut or a panic outside the screen.
+  `unsaved-plans/` or printed. It knows of changes by a count, which every edit, undo and redo raises.
+  That says nothing of a kill, a power cut or a panic outside the screen.
 - Only a save, a rescue and an export write files. A save goes through the library's check that the
   file is unchanged, a rescue only makes a new file, and an export first checks that its file isn't
   the plan.
