@@ -1,5 +1,7 @@
 import system { FakeDisk }
+import tasks
 import ./sample { ferry }
+import ./sketch { empty_ship }
 
 with Fs, Disk, FileInfo, FileControl = FakeDisk.new()
 
@@ -22,4 +24,18 @@ test "a save that fails at any point doesn't stop the next one" {
   Fs.failing_changes = []
   file.save("ship.json", Ship.new())
   expect PlanFile.open("ship.json").plan() == Ship.new()
+}
+
+test "of saves that race, one wins and the others are told that the file has changed" {
+  plans = [empty_ship(["Lido"]), empty_ship(["Sun"]), empty_ship(["Sky"])]
+  var first = PlanFile.open("ship.json")
+  first.save("ship.json", Ship.new())
+  are_saved = simulate(only: [], () => tasks.map(plans, plan => {
+    var file = copy first
+    file.save("ship.json", plan) catch io.Error { reason: :changed, .. } { return false }
+    true
+  }))
+
+  expect are_saved.count(is_saved => is_saved) == 1
+  expect PlanFile.open("ship.json").plan() == plans[are_saved.find(true) else panic("one won")]
 }
