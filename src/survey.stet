@@ -29,13 +29,7 @@ pub type Survey {
 }
   // Wherever a stranger has to guess, there's a gap.
   claim every destination in 0..@signage.chart.destinations.size {
-    every origin in @signage.chart.origins {
-      every step in steps_of(@signage, origin, destination) {
-        if must_guess(@signage, step.stance, destination) {
-          @gaps.any(gap => place_of(@signage, step) == (gap.spot, gap.from))
-        }
-      }
-    }
+    every origin in @signage.chart.origins { is_marked(@signage, @gaps, origin, destination) }
   }
   // There's a gap nowhere else.
   claim every gap in @gaps { is_guessed_at(@signage, (gap.spot, gap.from)) }
@@ -55,6 +49,14 @@ spec fn steps_of(signs: Signage, origin: Origin, destination: Size) -> [Step] {
 spec fn place_of(signs: Signage, step: Step) -> (Spot, Side)? {
   node = try signs.chart.walkways.nodes.get(step.stance.node)
   (node.spot, step.stance.looking.opposite())
+}
+
+spec fn is_marked(signs: Signage, gaps: [Gap], origin: Origin, destination: Size) -> Bool {
+  every step in steps_of(signs, origin, destination) {
+    if must_guess(signs, step.stance, destination) {
+      gaps.any(gap => place_of(signs, step) == (gap.spot, gap.from))
+    }
+  }
 }
 
 spec fn is_guessed_at(signs: Signage, place: (Spot, Side)) -> Bool {
@@ -109,7 +111,16 @@ pub fn Survey.new(plan: Ship) -> Survey {
   }
 
   journeys.sort_by(journey => journey.origin)
-  Survey { signage: signs, journeys, gaps: gaps.worst_first() }
+  listed = gaps.worst_first()
+
+  // Without this step, the proof takes a long search.
+  prove every destination in 0..signs.chart.destinations.size {
+    every origin in signs.chart.origins { is_marked(signs, listed, origin, destination) }
+  } by {
+    listing_keeps_the_marks(signs, gaps, listed, destination)
+  }
+
+  Survey { signage: signs, journeys, gaps: listed }
 }
 
 // The gaps that have been found so far.
@@ -165,6 +176,13 @@ fn Gaps.worst_first(self) -> List<Gap> {
   claim every gap in result { @by_place.has((gap.spot, gap.from)) }
 
   @by_place.values().sorted_by(gap => (not gap.is_first_guess, -gap.walk_count))
+}
+
+proof fn listing_keeps_the_marks(signs: Signage, gaps: Gaps, listed: [Gap], destination: Size) {
+  require gaps.cover(signs, signs.chart.origins, destination)
+  require every place, _ in gaps.by_place { listed.any(gap => (gap.spot, gap.from) == place) }
+
+  claim every origin in signs.chart.origins { is_marked(signs, listed, origin, destination) }
 }
 
 fn outcome(step_count: Size, guess_count: Size) -> Outcome {
