@@ -219,6 +219,14 @@ test "an export doesn't replace the plan under another name for it" with scenari
   })
 }
 
+test "an export doesn't replace another ship's plan" with scenarios {
+  scenarios.run(main, autostart: false, () => {
+    write_file("ferry.json", sample.ferry().to_json())
+    press(start("ship.json --export ferry.json"), "e", "Not exported: that would replace a plan.")
+    expect read_file("ferry.json") == sample.ferry().to_json()
+  })
+}
+
 test "--print doesn't make a plan that's missing" with scenarios {
   scenarios.run(main, autostart: false, () => {
     expect run_command("ship.json --print").exit_code == 1 and read_file("ship.json") is none
