@@ -3,6 +3,7 @@ import extra/tui
 import server/scenarios {
   HostProcess, main_host, becomes_true, read_file, run_command, start_command, write_file,
 }
+import ./sketch { maze }
 
 fn screen(process: HostProcess) -> Text {
   var pane = tui.Pane.new(80, 24, 0)
@@ -224,6 +225,30 @@ test "an export doesn't replace another ship's plan" with scenarios {
     write_file("ferry.json", sample.ferry().to_json())
     press(start("ship.json --export ferry.json"), "e", "Not exported: that would replace a plan.")
     expect read_file("ferry.json") == sample.ferry().to_json()
+  })
+}
+
+test "an export replaces any file but a plan, whoever has that open" (
+  seed: u64,
+  other_text: Text?,
+  is_open: Bool,
+  has_option: Bool,
+) with scenarios {
+  (path, option) = if has_option {
+    ("old/out", "--export old/../old/out")
+  } else {
+    ("signs.txt", "")
+  }
+
+  contents = other_text else maze(seed).to_json()
+  scenarios.run(main, autostart: false, () => {
+    write_file(path, contents)
+    if is_open and other_text is none { _ = start(path) }
+    process = start("ferry.json --sample {option}")
+    process.type_text("eq")
+    expect process.wait_for_exit(10s) == 0
+    exported = run_command("ferry.json --print").stdout
+    expect read_file(path) == if other_text is none { contents } else { exported }
   })
 }
 
