@@ -38,7 +38,8 @@
   one sign facing each way, and a name takes one line however long it is, though the panel may wrap it.
 - No two decks have the same name. A deck that's added between two others takes their stairs through.
 - Undo goes back to when the program was started.
-- An export replaces its file without asking, unless that file is the plan.
+- An export replaces its file without asking, unless that file is the plan or reads as another one.
+  It can't go to a device or a pipe, but `--print` can.
 - A plan that another program has changed is never overwritten. Copies of this program take turns
   to save, but any other program's write is only looked for just before each save.
 - If the plan can't be saved when the program ends, it goes to `unsaved-plans/N.json` in the working

@@ -65,7 +65,7 @@ Proved of saving:
   That says nothing of a kill, a power cut or a panic outside the screen.
 - Only a save, a rescue and an export write files. A save goes through the library's check that the
   file is unchanged, a rescue only makes a new file, and an export first checks that its file isn't
-  the plan.
+  the plan. That it also leaves other ships' plans alone is only tested.
 
 Checked each time the plan changes: the remaining walks are the shortest that there are, and no
 stranger's step strays from one. It's proved that the first check passes only the true lengths. The

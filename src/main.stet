@@ -124,11 +124,11 @@ fn Editor.save_or_rescue(edit self, path: Path) {
 
 // Returns what to tell the user.
 fn export(state: App, options: Options) -> Text {
-  claim before io.save(target, _) {
+  claim before plan_file.replace_unless_plan(target, _) {
     last io.is_same_file(target, options.plan.path()) returned false
   }
 
-  claim never uses files except [files.read, io.save]
+  claim never uses files except [files.read, plan_file.replace_unless_plan]
 
   path: Path = if options.export is some(file) { file.path() } else { "signs.txt" }
   {
@@ -136,9 +136,14 @@ fn export(state: App, options: Options) -> Text {
       return "Not exported: that would replace the plan. Name another file with --export."
     }
 
-    io.save(path, wording.schedule(state.draft.plan.value, state.draft.survey.value))
+    schedule = wording.schedule(state.draft.plan.value, state.draft.survey.value)
+    plan_file.replace_unless_plan(path, schedule)
   } catch e {
-    return "Not exported: {e}"
+    return match e {
+      plan_file.IsPlan(_) =>
+        "Not exported: that would replace a plan. Name another file with --export."
+      io.Error(problem) => "Not exported: {problem}"
+    }
   }
 
   count = state.draft.survey.signage.signs.size

@@ -49,3 +49,22 @@ pub fn rescue(plan: Ship) -> Text {
     return "unsaved-plans/{number}.json"
   }
 }
+
+pub data IsPlan {}
+
+// Fails with IsPlan, and writes nothing, if the file holds any ship's plan. It takes turns with
+// `PlanFile.save`, so a plan can't arrive between the look and the write.
+pub fn replace_unless_plan(path: Path, text: Str) {
+  claim never uses files except [io.update]
+
+  io.update(path, had => {
+    if had is some(bytes) and is_plan(bytes) { fail IsPlan {} }
+    copy text.bytes
+  })
+}
+
+// A plan that has a flaw is still somebody's work.
+fn is_plan(bytes: [u8]) -> Bool {
+  _ = Ship.from_json(bytes) catch e { return e is ship.Flaw(_) }
+  true
+}

@@ -39,3 +39,25 @@ test "of saves that race, one wins and the others are told that the file has cha
   expect are_saved.count(is_saved => is_saved) == 1
   expect PlanFile.open("ship.json").plan() == plans[are_saved.find(true) else panic("one won")]
 }
+
+test "of an export and a new plan that race for one file, only one is written" {
+  empty = PlanFile.open("ship.json")
+  are_written = simulate(only: [], () => tasks.map([true, false], is_save => {
+    if is_save {
+      var file = copy empty
+      file.save("ship.json", ferry()) catch io.Error { reason: :changed, .. } { return false }
+    } else {
+      replace_unless_plan("ship.json", "wording") catch IsPlan(_) { return false }
+    }
+
+    true
+  }))
+
+  expect are_written.count(is_written => is_written) == 1
+  expect io.read_text("ship.json") == if are_written[0] { ferry().to_json() } else { "wording" }
+}
+
+test "a plan that has a flaw isn't replaced either" {
+  io.save("ship.json", `{"decks":[{"name":"A"},{"name":"a"}]}`)
+  expect replace_unless_plan("ship.json", "wording") fails IsPlan {}
+}
