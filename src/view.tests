@@ -91,6 +91,16 @@ test "i changes a destination's importance, which it keeps when it's renamed" {
   expect plan_after(crossroads(), "llkiii").importance_of("Bar") == :normal
 }
 
+test "a vital destination that's moved onto a busy one's square stays vital" {
+  expect screen_after(crossroads(), "llkiid{clear_name}\rjllid{clear_name}Bar\r")
+    .contains("● Bar (vital)")
+}
+
+test "two destinations that swap squares each keep their importance" {
+  plan = plan_after(crossroads(), "llkiijlld{clear_name}Bar\rhhkd{clear_name}Gym\r")
+  expect plan.importance_of("Bar") == :vital and plan.importance_of("Gym") == :normal
+}
+
 test "decks are added, renamed and removed" {
   plan = plan_after(Ship.new(), "ALido\rBMain\r[R{clear_name}Hold\r")
   expect plan.decks.map(deck => deck.name) == ["Hold", "Main", "Lido"]
