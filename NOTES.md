@@ -32,6 +32,8 @@
 - Squares with the same destination name, whatever its case, are one destination. The nearest will do.
 - A walk counts 1 for a normal destination, 3 for a busy one and 10 for a vital one. It counts along
   its whole route, even after a guess. Importance stays with the name if the destination is moved.
+- A name that isn't on the plan, typed over a destination's only door, renames that destination. It
+  takes over the importance, unless it's busy or vital already.
 - Lines that no choice needs go to walks that pass the sign, and then to what isn't behind the reader,
   what's important and what's near. Remaining ties go by name.
 - A sign holds 1 to 9 lines. A new one holds 4, or as many as were last chosen. A square has at most

@@ -155,19 +155,27 @@ pub fn App.accept_name(edit self, subject: Subject) {
   if is_accepted { @mode = :editing }
 }
 
-// A destination that's renamed keeps its importance, unless the new name has one of its own.
+// A new name on a destination's only door renames it. It then keeps its importance, unless the new
+// name has one of its own, as it may while it's off the plan to be moved.
 fn App.name_destination(edit self, name: Name?) -> Bool {
   var changes: List<Change> = [:set_destination(@cursor, name)]
   if name is some(given) and @square().destination is some(former) {
     importance = @draft.plan.importance_of(former)
-    is_new = @draft.survey.signage.chart.destinations.all(other => {
-      unicode.name_key(other.name) != unicode.name_key(given)
-    })
-
-    if is_new and importance is not :normal { changes.push(:set_importance(given, importance)) }
+    is_renamed = @door_count(former) == 1 and @door_count(given) == 0
+    if is_renamed and importance is not :normal and @draft.plan.importance_of(given) is :normal {
+      changes.push(:set_importance(given, importance))
+    }
   }
 
   @revise(changes)
+}
+
+fn App.door_count(self, name: Name) -> Size {
+  named = @draft.survey.signage.chart.destinations.first_where(destination => {
+    unicode.name_key(destination.name) == unicode.name_key(name)
+  })
+
+  named?.doors.size else 0
 }
 
 pub fn App.cycle_importance(edit self) {
