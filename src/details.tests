@@ -1,5 +1,8 @@
+import ./deck { Name }
 import ./model { side_words }
-import ./screen { Desk, paragraphs }
+import ./sample { draw }
+import ./screen { Desk, paragraphs, screen_after }
+import ./ship { Ship }
 import ./sketch { Three, at, crossroads, drawn_spots, maze }
 
 test "a full sign shows its own lines, and not those that were left off" {
@@ -52,4 +55,19 @@ test "a square tells of each of its gaps, and of no others" (seed: u64, level: T
     told = paragraphs(desk.go_to(spot)).filter(text => text.starts_with("?"))
     expect told.sorted() == expected.sorted()
   }
+}
+
+// A crossroads that has this many more destinations ahead of it.
+fn crowded_crossroads(room_count: Int) -> Ship {
+  var plan = crossroads()
+  draw(edit plan, at(2, 0), "f".repeat(room_count))
+  for room in 1..=room_count {
+    plan.apply(:set_destination(at(i32(2 + room), 0), Name("Room {room}")))
+  }
+
+  plan
+}
+
+test "a sign isn't cut short to make room for the list of what it leaves off" {
+  expect screen_after(crowded_crossroads(60), "ns\r9").contains("→ Spa")
 }
