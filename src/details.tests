@@ -1,4 +1,5 @@
-import ./deck { Name }
+import ./compass { BySide }
+import ./deck { LineCount, Name, Start }
 import ./model { side_words }
 import ./sample { draw }
 import ./screen { Desk, paragraphs, screen_after }
@@ -70,4 +71,25 @@ fn crowded_crossroads(room_count: Int) -> Ship {
 
 test "a sign isn't cut short to make room for the list of what it leaves off" {
   expect screen_after(crowded_crossroads(60), "ns\r9").contains("→ Spa")
+}
+
+type RoomCount = Int where 0 <= it <= 40
+
+test "the chosen sign is shown whole on a small terminal, however many gaps it's with" (
+  room_count: RoomCount,
+  signs: BySide<LineCount>,
+  looking: Side?,
+) {
+  var plan = crowded_crossroads(room_count)
+  for spot in [at(0, -1), at(0, 3), at(2, 0)] {
+    plan.apply(:set_start(spot, Start { name: "Cabin", looking: :fore }))
+  }
+
+  plan.apply(:set_start(at(0, 0), looking.map(side => Start { name: "Lobby", looking: side })))
+  for facing in Side.all { plan.apply(:set_sign(at(0, 0), facing, signs.get(facing))) }
+  var small = Desk.new(plan, rows: 24), tall = Desk.new(plan, rows: 80)
+  _ = (small.go_to(at(0, 0)), tall.go_to(at(0, 0)))
+  for _ in signs.sides() {
+    expect screen.board(small.press("\t")) == screen.board(tall.press("\t"))
+  }
 }

@@ -19,11 +19,12 @@ pub fn after(plan: Ship, keys: Str) -> (App, Text) {
 
 pub fn screen_after(plan: Ship, keys: Str) -> Text { after(plan, keys).1 }
 
-// An editor that's kept open, on a screen tall enough for all that a square can have to say.
+// An editor that's kept open. By default, its screen is tall enough for all that a square of a maze
+// can have to say.
 pub data Desk { state: App, session: ui.Session }
 
-pub fn Desk.new(plan: Ship) -> Desk {
-  var desk = Desk { state: App.new(plan), session: ui.Session.new((80, 40)) }
+pub fn Desk.new(plan: Ship, rows: Int = 40) -> Desk {
+  var desk = Desk { state: App.new(plan), session: ui.Session.new((80, rows)) }
   _ = desk.press("")
   desk
 }
