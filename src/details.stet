@@ -24,9 +24,18 @@ pub fn show(state: App) {
   gaps = state.draft.survey.gaps_at(state.cursor).sorted_by(gap => gap.from != state.side)
   is_gap_first = gaps.first()?.from == state.side and state.chosen_sign() != state.side
   if is_gap_first { show_gap(state.draft.survey.value, gaps[0]) }
-  show_signs(state, node)
-  for gap in gaps[if is_gap_first { 1 } else { 0 }..] { show_gap(state.draft.survey.value, gap) }
+  with_leftover_rows(() => {
+    show_signs(state, node)
+    with_leftover_rows(() => {
+      for gap in gaps[if is_gap_first { 1 } else { 0 }..] {
+        show_gap(state.draft.survey.value, gap)
+      }
+    })
+  })
 }
+
+// Otherwise, a panel that's too short takes rows from everything in it.
+fn with_leftover_rows(children: fn()) { ui.column(height: :fill, gap: 1, children) }
 
 fn places(state: App) {
   square = state.square()
