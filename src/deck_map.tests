@@ -139,3 +139,10 @@ test "a watched walk is picked out only on the decks that it crosses" {
   expect below.get(cell_of(at(1, 0)))?.style == Style {}
   expect cells(plan, found, at(2, 0, 1), walk).get(cell_of(at(-1, 0)))?.style == Style {}
 }
+
+test "the cursor shows on an empty square that a name is written across" {
+  var plan = Ship.new()
+  sample.draw(edit plan, at(0, 0), "ss")
+  plan.apply(:set_destination(at(0, 1), "Library"))
+  expect cells(plan, Survey.new(plan), at(1, 1)).get(cell_of(at(1, 1)))?.style.reverse == true
+}
