@@ -1,5 +1,5 @@
 import ./sample { ferry }
-import ./sketch { at, crossroads, drawn_spots, maze }
+import ./sketch { Three, at, crossroads, drawn_spots, maze }
 
 fn picture(plan: Ship, cursor: Spot, size: (Size, Size)) -> Text {
   var frame = Frame.new(size)
@@ -145,4 +145,17 @@ test "the cursor shows on an empty square that a name is written across" {
   sample.draw(edit plan, at(0, 0), "ss")
   plan.apply(:set_destination(at(0, 1), "Library"))
   expect cells(plan, Survey.new(plan), at(1, 1)).get(cell_of(at(1, 1)))?.style.reverse == true
+}
+
+test "the cursor's cell is the one that's highlighted, wherever it is" (seed: u64, level: Three) {
+  plan = maze(seed)
+  found = Survey.new(plan)
+  for x in -2..=6 {
+    for y in -1..=4 {
+      cursor = at(i32(x), i32(y), level)
+      var highlighted = cells(plan, found, cursor)
+      highlighted.retain((_, mark) => mark.style.reverse)
+      expect highlighted.keys() == [cell_of(cursor)]
+    }
+  }
 }
