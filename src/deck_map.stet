@@ -56,7 +56,14 @@ fn Viewport.cell(self, point: Point) -> Cell {
 data Mark { glyph: Text, style: Style }
 
 // The cells that have been drawn so far. A later mark covers an earlier one.
-type Sheet { viewport: Viewport, columns: Size, rows: Size, marks: Map<Cell, Mark> = Map() }
+type Sheet {
+  viewport: Viewport,
+  columns: Size,
+  rows: Size,
+  marks: Map<Cell, Mark> = Map(),
+  // The cells of the names, and a space at each end, which later names keep away from.
+  named: Set<Cell> = Set(),
+}
 
 fn Sheet.shows(self, cell: Cell) -> Bool { 0 <= cell.0 < @columns and 0 <= cell.1 < @rows }
 
@@ -177,17 +184,14 @@ fn Sheet.write_name(edit self, edit frame: Frame, middle: Cell, name: Str, style
     ]
     (left, row) = places.first_where(place => @is_clear(place, width)) else continue
     frame.put(left, row, unicode.truncate(name, width), Style { ..style, bold: false })
-
-    // An empty glyph keeps later names away, and draws nothing.
-    for column in left - 1..=left + width {
-      if not @marks.has((column, row)) { @mark((column, row), "") }
-    }
-
+    for column in left - 1..=left + width { _ = @named.add((column, row)) }
     return
   }
 }
 
 fn Sheet.is_clear(self, first: Cell, width: Int) -> Bool {
   (left, row) = first
-  every column in left..left + width { @shows((column, row)) and not @marks.has((column, row)) }
+  every column in left..left + width {
+    @shows((column, row)) and not @marks.has((column, row)) and not @named.has((column, row))
+  }
 }
