@@ -63,9 +63,10 @@ Proved of saving:
 - The editor doesn't end with unsaved changes until the plan has been saved, copied to
   `unsaved-plans/` or printed. It knows of changes by a count, which every edit, undo and redo raises.
   That says nothing of a kill, a power cut or a panic outside the screen.
-- Only a save, a rescue and an export write files. A save goes through the library's check that the
-  file is unchanged, a rescue only makes a new file, and an export first checks that its file isn't
-  the plan. That it also leaves other ships' plans alone is only tested.
+- Only a save, a rescue and an export write files. A save and a rescue write the plan that they're
+  given. A save goes through the library's check that the file still holds what was last read or
+  written, a rescue only makes a new file, and an export first checks that its file isn't the plan.
+  That it also leaves other ships' plans alone is only tested.
 
 Checked each time the plan changes: the remaining walks are the shortest that there are, and no
 stranger's step strays from one. It's proved that the first check passes only the true lengths. The

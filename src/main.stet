@@ -88,6 +88,8 @@ fn Editor.save(edit self, path: Path) {
 
 // A save that fails is tried again, and the user can work on meanwhile.
 fn Editor.autosave(edit self, path: Path) {
+  claim @saved_version == old @saved_version or Editor.save returned _
+
   if not @is_saved() and ui.every("save", save_delay) {
     @save(path) catch e {
       @app.save_failure = if e.reason is :changed {
@@ -102,7 +104,7 @@ fn Editor.autosave(edit self, path: Path) {
 fn Editor.save_or_rescue(edit self, path: Path) {
   // Unsaved work ends up in the plan's file, in a rescued copy or on the terminal.
   spec work = old @app.draft.plan.value
-  claim (old self).is_saved()
+  claim old @saved_version == old @app.draft.version
     or any PlanFile.save(_, _, saved) returned _ { identical(saved, work) }
     or any plan_file.rescue(rescued) returned _ { identical(rescued, work) }
     or Console.print(work.to_json()) called

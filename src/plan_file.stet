@@ -18,6 +18,11 @@ pub fn PlanFile.save(edit self, path: Path, plan: Ship) {
   claim never uses files except [files.read, Snapshot.replace_if_unchanged]
   claim if succeeds { Snapshot.replace_if_unchanged returned _ }
 
+  // It's this plan that's written, and only over what was last read or written.
+  claim before Snapshot.replace_if_unchanged(expected, target, written, _) {
+    expected.bytes == old @contents.bytes and target == path and written == plan.to_json().bytes
+  }
+
   bytes = plan.to_json().into_bytes()
   @contents.value.replace_if_unchanged(path, bytes) catch e {
     // A save can fail after its bytes are in place, and the next mustn't take them for someone
@@ -34,6 +39,7 @@ pub fn PlanFile.save(edit self, path: Path, plan: Ship) {
 pub fn rescue(plan: Ship) -> Text {
   claim never uses files except [io.make_folders, io.save_new]
   claim if succeeds { io.save_new returned _ }
+  claim before io.save_new(_, written) { written == plan.to_json().bytes }
 
   io.make_folders("unsaved-plans")
   var number = 0
