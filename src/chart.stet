@@ -4,7 +4,7 @@ import ./compass { Side }
 import ./deck { Name }
 import ./distances { Network, are_exact, is_shortest }
 import ./ship { Importance, Ship }
-import ./walkways { Node, Walkways, Way, are_squares_of, is_drawn }
+import ./walkways { Node, Walkways, Way, are_squares_of, is_drawn, is_unbroken }
 
 // Squares that have the same name are doors of one destination, and the nearest will do.
 pub data Destination {
@@ -40,7 +40,9 @@ pub type Chart {
 pub spec fn is_chart_of(chart: Chart, plan: Ship) -> Bool {
   nodes = chart.walkways.nodes
   are_squares_of(nodes, plan) and are_origins_of(chart.origins, nodes) and every node in nodes {
-    every way in node.ways { is_drawn(nodes, node, way) }
+    every way in node.ways {
+      is_drawn(nodes, node, way) and is_unbroken(plan, node.spot, way)
+    }
   }
 }
 

@@ -63,10 +63,25 @@ pub spec fn is_drawn(nodes: [Node], from: Node, way: Way) -> Bool {
   }
 }
 
+// Whether the stairs that a way takes, if any, are on every deck that it passes.
+pub spec fn is_unbroken(plan: Ship, from: Spot, way: Way) -> Bool {
+  way.stairs_to is not some(level) or has_stairs_to(plan, from, way.side, level)
+}
+
+spec fn has_stairs_to(plan: Ship, from: Spot, side: Side, level: Size) -> Bool {
+  every passed, drawn in plan.decks {
+    if min(from.deck, level) <= passed <= max(from.deck, level) {
+      drawn.exit(from.point, side) == :stairs
+    }
+  }
+}
+
 pub fn Walkways.new(plan: Ship) -> Walkways {
   claim are_squares_of(result.nodes, plan)
   claim every node in result.nodes {
-    every way in node.ways { is_drawn(result.nodes, node, way) }
+    every way in node.ways {
+      is_drawn(result.nodes, node, way) and is_unbroken(plan, node.spot, way)
+    }
   }
 
   spots = spots_of(plan)
@@ -123,6 +138,8 @@ fn ways_from(plan: Ship, spot: Spot, by_spot: Map<Spot, Size>) -> List<Way> {
     }
   }
 
+  claim every way in result { is_unbroken(plan, spot, way) }
+
   var ways = List<Way>()
   for side in Side.all {
     match plan.decks[spot.deck].exit(spot.point, side) else continue {
@@ -144,8 +161,11 @@ fn ways_from(plan: Ship, spot: Spot, by_spot: Map<Spot, Size>) -> List<Way> {
 
 // The other decks that the stairs on this side reach without a break.
 fn decks_served(plan: Ship, spot: Spot, side: Side) -> List<Size> {
+  proved require spot.deck < plan.decks.size
+    and plan.decks[spot.deck].exit(spot.point, side) == :stairs
+
   claim every level in result {
-    level < plan.decks.size and plan.decks[level].exit(spot.point, side) == :stairs
+    level < plan.decks.size and has_stairs_to(plan, spot, side, level)
   }
 
   has_stairs = plan.decks.map(each_deck => each_deck.exit(spot.point, side) == :stairs)
