@@ -7,6 +7,16 @@
   with the sign and have to choose there, times the destination's importance.
 - **Does a stranger look round?** We say no. They read only the sign that faces them as they
   arrive, so a starting point has a direction, and so does the door of a stairwell.
+- **What can be done where more than 9 destinations need one sign?** Nothing, so that gap stays
+  marked. The alternatives are taller signs, or one line for a group such as "Cabins 100-199".
+- **Is a sign's width limited too?** We say no. So the panel may wrap a line, as it does "Restaurant
+  (down to Promenade)" on the ferry, and show more rows than the sign holds. The export never wraps.
+- **Should quitting keep a copy if another program has removed or replaced the plan since my last
+  save?** We say no, as with any editor. Only unsaved work is rescued.
+- **Should work that can't be saved be rescued before I quit?** We say no. The screen says "Not
+  saved" until then, and a kill or a power cut would lose all that was done meanwhile.
+- **Are plans edited by hand?** We assume not. One that is has to name each destination under
+  `importance` in lower case, or that entry is ignored.
 
 ## Rules that must always hold
 1. An arrow is right for someone who stands facing the sign.

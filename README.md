@@ -26,7 +26,7 @@ junction where they're left guessing.
     tmp/main ferry.json --print     # prints the wording of every sign
 
 On the ferry, press `n` to go to the worst gap, and `s` and Enter to hang the sign that it needs.
-The plan is saved as you work. `?` lists every key and explains the map.
+The plan is saved as you work. `?` lists the keys and explains the map.
 
 | Keys | What they do |
 |-|-|
@@ -73,8 +73,9 @@ stranger's step strays from one. It's proved that the first check passes only th
 proofs above are about the edits that get past these checks. It's only tested that they all do.
 
 Only tested, against a plain model on generated ships and by examples:
-- That every corridor and flight that's drawn can be taken, how long each is, and which squares are
-  a destination's doors. "Shortest" and "can be reached" rest on these.
+- That every corridor and flight that's drawn can be taken, how long each is, and that every
+  destination is found, with its doors. "Shortest" and "can be reached" rest on these.
+- That the list of walks, and the count of them, leave none out.
 - The weights 1, 3 and 10, ties between ways or between lines, and that a stranger walks the very
   route that was counted for them.
 - A gap's reason, its count of walks, whether it's a first guess, and the order of the gaps.
