@@ -62,6 +62,7 @@ pub data IsPlan {}
 // `PlanFile.save`, so a plan can't arrive between the look and the write.
 pub fn replace_unless_plan(path: Path, text: Str) {
   claim never uses files except [io.update]
+  claim before io.update(target, _, _, _) { target == path }
 
   io.update(path, had => {
     if had is some(bytes) and is_plan(bytes) { fail IsPlan {} }
