@@ -1,33 +1,61 @@
 # Notes
 
 ## Open questions about the spec
-- **Does a stranger keep straight on at a junction that has no sign?** We say no. Any choice that
-  no sign settles is a guess, even if straight on happens to be right.
-- **What makes a destination "most needed" on a sign?** We count the walks that come face to face
-  with the sign and have to choose there, times the destination's importance.
-- **Does a stranger look round?** We say no. They read only the sign that faces them as they
-  arrive, so a starting point has a direction, and so does the door of a stairwell.
-- **What can be done where more than 9 destinations need one sign?** Nothing, so that gap stays
-  marked. The alternatives are taller signs, or one line for a group such as "Cabins 100-199".
-- **Is a sign's width limited too?** We say no. So the panel may wrap a line, as it does "Restaurant
-  (down to Promenade)" on the ferry, and show more rows than the sign holds. The export never wraps.
-- **Should quitting keep a copy if another program has removed or replaced the plan since my last
-  save?** We say no, as with any editor. Only unsaved work is rescued.
-- **Should work that can't be saved be rescued before I quit?** We say no. The screen says "Not
-  saved" until then, and a kill or a power cut would lose all that was done meanwhile.
-- **Are plans edited by hand?** We assume not. One that is has to name each destination under
-  `importance` in lower case, or that entry is ignored.
+- **Does a group still hold its name while none of its destinations is on the plan?** We say no, or
+  erasing them would block that name for good. A destination may then take it. While one has it,
+  putting one of the group's destinations back is refused.
+- **How is a group respelled, if case is ignored?** A destination that joins a group takes its
+  spelling. So it can only be changed from the group's last destination, or by way of another name.
 
 ## Rules that must always hold
 1. An arrow is right for someone who stands facing the sign.
 2. Nobody reads a sign from behind, or from the side.
-3. No sign has more lines than it holds.
-4. Following an arrow for a destination always shortens the walk that remains.
-5. A destination is never left off a sign to make room for one that's needed less there.
+3. No sign has more lines than it holds, counting group lines.
+4. Whoever follows a line for their destination, by its name or by its group, always shortens the
+   walk that remains.
+5. A destination is never left untold by a sign to make room for one that's needed less there.
 6. Every junction where a stranger has to guess is marked, and no other is.
 7. My plan is never lost: not by a slip of the finger, a failed save or a second copy of the program.
+8. Groups never make a stranger guess where they wouldn't have without them.
+9. No group has the same name as a destination. An edit that would give it one is refused.
 
 ## Other rules
+The owner has decided these:
+- Any choice that no sign settles is a guess, even if straight on happens to be right.
+- A destination's need at a sign is the walks that come face to face with the sign and have to
+  choose there, times its importance.
+- A stranger doesn't look round. They read only the sign that faces them as they arrive, so a
+  starting point has a direction, and so does the door of a stairwell.
+- Where more than 9 destinations need one sign, the remedy is a group.
+- A sign's width isn't limited. The panel may wrap a line, and the export never does.
+- Only unsaved work is rescued, and only when the program ends. Quitting keeps no copy of a saved
+  plan that another program has since removed or replaced. While the screen says "Not saved", a kill
+  or a power cut loses all since the last save.
+- Plans aren't edited by hand. One that is has to name each destination under `importance` or
+  `groups` in lower case, or that entry is ignored.
+- These limits are acceptable: thousands of destinations are slow to edit, the panel doesn't scroll,
+  `X` removes a deck without asking, and `--print` ignores `--export`.
+
+Groups:
+- A destination has at most one group. Groups are named as destinations are, ignoring case. Like
+  importance, a group stays with the destination's name if that's moved.
+- A stranger knows their destination's group and deck. They look for its name on a sign, and failing
+  that for its group. Either *tells* them the way. Groups change no route.
+- A sign has at most one line for each group. It stands for every destination in the group that the
+  sign doesn't name, needed there or not, except one on the sign's own square. It's allowed only if
+  each of those can be reached, and its own line would have had the same arrow.
+- At stairs, a group's line names the deck if all that it stands for leave at the same one. If not,
+  it reads "(by stairs)", which is allowed only if each has all its doors on the deck where it leaves.
+- A sign is filled by going through the destinations twice, in order of need. First, each one that
+  some walk has to choose for is told, if any allowed wording that fits tells it and all those told
+  before it. Then each one is named, if any allowed wording that fits names it and all those named
+  before it, and still tells all those from the first round. The sign has those names, and just the
+  group lines that the first round still needs.
+- A group's line comes after the names with the same arrow, and several go by name.
+- If any destination has a group, the export ends with a directory. It has the groups and their
+  destinations by name, and each one's decks from the bottom up.
+
+The rest:
 - Squares are joined only where a corridor was drawn between them. There are no open rooms.
 - A stranger follows a corridor round its bends, and turns back only if a sign says so. At their
   starting point, the way behind them counts as a choice too.
@@ -43,7 +71,7 @@
 - A walk counts 1 for a normal destination, 3 for a busy one and 10 for a vital one. It counts along
   its whole route, even after a guess. Importance stays with the name if the destination is moved.
 - A name that isn't on the plan, typed over a destination's only door, renames that destination. It
-  takes over the importance, unless it's busy or vital already.
+  takes over the importance, unless it's busy or vital already, and the group, unless it has one.
 - Lines that no choice needs go to walks that pass the sign, and then to what isn't behind the reader,
   what's important and what's near. Remaining ties go by name.
 - A sign holds 1 to 9 lines. A new one holds 4, or as many as were last chosen. A square has at most
