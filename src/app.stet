@@ -61,6 +61,7 @@ fn App.revise(edit self, take changes: List<Change>) -> Bool {
   @draft.revise(changes, @cursor) catch e {
     @notice = match e {
       ship.Refusal(refusal) => refusal.message
+      ship.SharedName(clash) => "A group and a destination can't both be called {clash.name}."
       deck.Blocked(blocked) => blocked.message
     }
 

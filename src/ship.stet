@@ -18,9 +18,16 @@ pub type Ship {
   pub readonly decks: List<Deck>,
   // This is by `unicode.name_key`, so a destination keeps its importance when it's moved.
   importance: Map<Text, Importance> = Map(),
+  // The group that each destination is in, by the same key. A group is only on the plan while one
+  // of its destinations is.
+  groups: Map<Text, Name> = Map(),
 } where decks.size > 0, "must have a deck"
 
-pub Ship is Json { is_saved = true }
+// Without its defaults, a plan that has no groups can still be read by versions that have none.
+pub Ship is Json {
+  is_saved = true
+  omits_defaults = true
+}
 
 pub type Change =
   | draw_corridor(Spot, Side)
@@ -31,6 +38,7 @@ pub type Change =
   | set_destination(Spot, Name?)
   | set_start(Spot, Start?)
   | set_importance(Name, Importance)
+  | set_group(Name, Name?)
   | insert_deck(Size, Name)
   | rename_deck(Size, Name)
   | remove_deck(Size)
@@ -46,6 +54,9 @@ pub table Refusal | message: Str {
   only_deck       | "A ship needs at least one deck."
 }
 
+// A group and a destination would both have this name.
+pub data SharedName { name: Name }
+
 pub fn Ship.new() -> Ship { Ship { decks: [Deck.new("Deck 1")] } }
 
 pub fn Ship.square(self, spot: Spot) -> Square { @decks[spot.deck].square(spot.point) }
@@ -54,12 +65,14 @@ pub fn Ship.importance_of(self, destination: Str) -> Importance {
   @importance.get(unicode.name_key(destination)) else :normal
 }
 
+pub fn Ship.group_of(self, destination: Str) -> Name? { @groups.get(unicode.name_key(destination)) }
+
 // Finds a deck by its name, whatever the case of its letters.
 pub fn Ship.find_deck(self, name: Str) -> Size? {
   @decks.find_where(deck => unicode.name_key(deck.name) == unicode.name_key(name))
 }
 
-// Fails with a Refusal or a deck.Blocked, and then changes nothing.
+// Fails with a Refusal, a SharedName or a deck.Blocked, and then changes nothing.
 pub fn Ship.apply(edit self, change: Change) {
   match change {
     :draw_corridor(spot, side) => {
@@ -71,11 +84,11 @@ pub fn Ship.apply(edit self, change: Change) {
     :set_sign(spot, facing, line_count) => {
       @change_deck(spot.deck, deck => deck.set_sign(spot.point, facing, line_count))
     }
-    :set_destination(spot, name) => {
-      @change_deck(spot.deck, deck => deck.set_destination(spot.point, name))
-    }
+    :set_destination(spot, name) => @set_destination(spot, name)
     :set_start(spot, start) => @change_deck(spot.deck, deck => deck.set_start(spot.point, start))
     :set_importance(name, importance) => @importance[unicode.name_key(name)] = importance
+    :set_group(name, none) => _ = @groups.swap_remove(unicode.name_key(name))
+    :set_group(name, some(group)) => @join_group(name, group)
     :insert_deck(level, name) => @insert_deck(level, name)
     :rename_deck(level, name) => {
       if @find_deck(name) is some(other) and other != level { fail Refusal.name_taken }
@@ -92,6 +105,59 @@ pub fn Ship.apply(edit self, change: Change) {
 fn Ship.change_deck<E>(edit self, level: Size, change: fn(edit Deck) fails E) {
   if level >= @decks.size { fail Refusal.no_such_deck }
   change(edit @decks[level])
+}
+
+// The destination at each square that has one.
+fn Ship.doors(self) -> Map<Spot, Name> {
+  var doors = Map<Spot, Name>()
+  for level, each_deck in @decks {
+    for point, square in each_deck.squares {
+      if square.destination is some(name) { doors[Spot { deck: level, point }] = name }
+    }
+  }
+
+  doors
+}
+
+// The name of a group of these destinations, if one of them has it too.
+fn shared_name(doors: Map<Spot, Name>, groups: Map<Text, Name>) -> Name? {
+  keys = Set.of(doors.map((_, name) => unicode.name_key(name)))
+  for member, group in groups {
+    if keys.has(member) and keys.has(unicode.name_key(group)) { return group }
+  }
+
+  none
+}
+
+// A destination that's put back brings its group with it, so that's checked as well as its name.
+fn Ship.set_destination(edit self, spot: Spot, name: Name?) {
+  if name is some(given) and not @groups.is_empty() {
+    var doors = @doors()
+    doors[spot] = given
+    if shared_name(doors, @groups) is some(taken) { fail SharedName { name: taken } }
+  }
+
+  @change_deck(spot.deck, deck => deck.set_destination(spot.point, name))
+}
+
+// A group has one spelling. If it has another destination on the plan, that spelling stands.
+fn Ship.join_group(edit self, destination: Name, group: Name) {
+  (key, group_key) = (unicode.name_key(destination), unicode.name_key(group))
+  doors = @doors()
+  others = doors.values().filter(name => unicode.name_key(name) != key)
+  spelling = others
+      .filter_map(name => @group_of(name))
+      .first_where(known => unicode.name_key(known) == group_key)
+    else group
+
+  var groups = @groups
+  groups[key] = spelling
+  for _, edit known in groups {
+    if unicode.name_key(known) == group_key { known = spelling }
+  }
+
+  if shared_name(doors, groups) is some(taken) { fail SharedName { name: taken } }
+  @groups = groups
 }
 
 fn Ship.draw_flight(edit self, spot: Spot, side: Side, flight: Flight) {
@@ -127,13 +193,14 @@ fn Ship.insert_deck(edit self, level: Size, name: Name) {
 
 pub fn Ship.to_json(self) -> Text { json.pretty(json.encode(self)) + "\n" }
 
-pub type Flaw = one_way_corridor(Name) | repeated_deck(Name)
+pub type Flaw = one_way_corridor(Name) | repeated_deck(Name) | shared_name(Name)
 
 pub Flaw is Shown {
   fn text(self) -> LogLine {
     match self {
       :one_way_corridor(name) => "a corridor on {name} is open at only one end"
       :repeated_deck(name) => "two decks are called {name}"
+      :shared_name(name) => "a group and a destination are both called {name}"
     }
   }
 }
@@ -146,5 +213,6 @@ pub fn Ship.from_json(bytes: [u8]) -> Ship {
     if ship.find_deck(saved.name) != level { fail Flaw.repeated_deck(saved.name) }
   }
 
+  if shared_name(ship.doors(), ship.groups) is some(name) { fail Flaw.shared_name(name) }
   ship
 }

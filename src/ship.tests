@@ -1,4 +1,4 @@
-import ./sketch { Doodle, at, empty_ship }
+import ./sketch { Doodle, at, empty_ship, tee, ungrouped_tee }
 
 fn stair_decks(ship: Ship) -> List<Text> {
   ship.decks.filter(deck => deck.exit(at(0, 0).point, :port) == :stairs).map(deck => deck.name)
@@ -42,6 +42,40 @@ test "importance goes with a name, however it's capitalized" {
   expect ship.importance_of("muster a") == :vital and ship.importance_of("Spa") == :normal
 }
 
+test "a destination has one group, whose spelling stands while it has another destination" {
+  var ship = tee(2)
+  ship.apply(:set_group("SPA", "food"))
+  expect ship.group_of("Spa") == "Food" and ship.group_of("Gym") == "Sport"
+  ship.apply(:set_destination(at(2, 5), none))
+  ship.apply(:set_group("Gym", "SPORT"))
+  expect ship.group_of("Gym") == "SPORT" and ship.group_of("Pool") == "SPORT"
+  ship.apply(:set_group("Gym", none))
+  expect ship.group_of("Gym") is none
+}
+
+test "a group and a destination can't have the same name" {
+  var ship = tee(2)
+  expect ship.apply(:set_group("Cafe", "gym")) fails SharedName { name: "gym" }
+  expect ship.apply(:set_group("Cafe", "Cafe")) fails SharedName { name: "Cafe" }
+  expect ship.apply(:set_destination(at(1, 3), "SPORT")) fails SharedName { name: "Sport" }
+  expect ship == tee(2)
+}
+
+test "a group's name is free while it's off the plan, and it can't come back while that's taken" {
+  var ship = ungrouped_tee(2)
+  ship.apply(:set_group("Bar", "Food"))
+  ship.apply(:clear(at(2, 2)))
+  ship.apply(:set_destination(at(1, 3), "Food"))
+  expect ship.apply(:set_destination(at(2, 2), "Bar")) fails SharedName { name: "Food" }
+  ship.apply(:set_destination(at(1, 3), "Bar"))
+  expect ship.group_of("Bar") == "Food"
+}
+
+test "a plan without groups is saved without them" {
+  expect not ungrouped_tee(2).to_json().contains("groups")
+  expect Ship.from_json(`{"decks":[{"name":"Deck 1","squares":{}}],"importance":{}}`) == Ship.new()
+}
+
 test "a refused change does nothing, and any plan reads back" (doodles: List<Doodle>) {
   var ship = empty_ship(["A", "B", "C"])
   for doodle in doodles {
@@ -56,6 +90,7 @@ test "a damaged plan is refused" {
   one_way = `{"decks":[{"name":"A","squares":{"0,0":{"exits":{"fore":"corridor"}}}}]}`
   expect Ship.from_json(one_way) fails Flaw.one_way_corridor("A")
   expect Ship.from_json(`{"decks":[{"name":"A"},{"name":"a"}]}`) fails Flaw.repeated_deck("a")
+  expect Ship.from_json(tee(2).to_json().replace("Sport", "BAR")) fails Flaw.shared_name("BAR")
   expect Ship.from_json(
     each(
       "",

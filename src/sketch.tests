@@ -33,6 +33,36 @@ pub fn crossroads() -> Ship {
   plan
 }
 
+// The ticket's T, with a sign of this many lines where its corridors meet, at (2, 3):
+//
+//                Grill
+//                Cafe
+//                Bar
+//     Gangway --- +
+//                Gym
+//                Pool
+//                Spa
+pub fn ungrouped_tee(line_count: LineCount) -> Ship {
+  var plan = empty_ship(["Main"])
+  draw(edit plan, at(0, 3), "ff")
+  draw(edit plan, at(2, 0), "ssssss")
+  plan.apply(:set_start(at(0, 3), Start { name: "Gangway", looking: :fore }))
+  plan.apply(:set_sign(at(2, 3), :aft, line_count))
+  for (y, name) in [(0, "Grill"), (1, "Cafe"), (2, "Bar"), (4, "Gym"), (5, "Pool"), (6, "Spa")] {
+    plan.apply(:set_destination(at(2, i32(y)), Name(name)))
+  }
+
+  plan
+}
+
+// The same, with Food to port and Sport to starboard.
+pub fn tee(line_count: LineCount) -> Ship {
+  var plan = ungrouped_tee(line_count)
+  for name in ["Bar", "Cafe", "Grill"] { plan.apply(:set_group(Name(name), "Food")) }
+  for name in ["Gym", "Pool", "Spa"] { plan.apply(:set_group(Name(name), "Sport")) }
+  plan
+}
+
 // Generated changes are made on three small decks, so that they often meet.
 pub type Three = Int where 0 <= it <= 2
 pub data Near { x: Three, y: Three, deck: Three }
@@ -47,6 +77,7 @@ pub type Doodle =
   | destination(Near, Place)
   | start(Near, Side)
   | importance(Place, Importance)
+  | group(Place, Place?)
   | insert_deck(Three, Place)
   | rename_deck(Three, Place)
   | remove_deck(Three)
@@ -63,6 +94,7 @@ pub fn Doodle.change(self) -> Change {
     :destination(near, place) => :set_destination(near.spot(), Name.of(place.name))
     :start(near, looking) => :set_start(near.spot(), Start { name: "Cabin", looking })
     :importance(place, importance) => :set_importance(Name(place.name), importance)
+    :group(place, group) => :set_group(Name(place.name), group.map(named => Name(named.name)))
     :insert_deck(level, place) => :insert_deck(level, Name(place.name))
     :rename_deck(level, place) => :rename_deck(level, Name(place.name))
     :remove_deck(level) => :remove_deck(level)
