@@ -25,7 +25,7 @@ pub data Tour { journey: Journey, steps: List<Step>, taken: Size }
 // What's waiting to be told which side of the square it's for.
 pub type Fitting = stairs(Flight) | wall | start(Name) | sign
 
-pub type Subject = destination | start | this_deck | new_deck(Flight)
+pub type Subject = destination | group | start | this_deck | new_deck(Flight)
 
 pub type App {
   pub readonly draft: Draft,
@@ -119,16 +119,19 @@ pub fn App.fit(edit self, fitting: Fitting, side: Side) {
 
 pub fn App.ask_name(edit self, subject: Subject) {
   square = @square()
-  @mode = :asking_name(subject)
   @typed_name = match subject {
     :destination => square.destination else ""
+    :group => @draft.plan.group_of(@destination_to_change() else return) else ""
     :start => square.start?.name else square.destination else ""
     :this_deck => @draft.plan.decks[@cursor.deck].name
     :new_deck(_) => ""
   }
+
+  @mode = :asking_name(subject)
 }
 
-// A blank name removes a destination or a start. If the name is refused, the question stays open.
+// A blank name removes a destination or a start, or takes a destination out of its group. If the
+// name is refused, the question stays open.
 pub fn App.accept_name(edit self, subject: Subject) {
   typed = unicode.trim(@typed_name)
   name = Name.of(typed)
@@ -139,6 +142,7 @@ pub fn App.accept_name(edit self, subject: Subject) {
 
   is_accepted = match (subject, name) {
     (:destination, _) => @name_destination(name)
+    (:group, _) => @revise([:set_group(@destination_to_change() else return, name)])
     (:start, none) => @revise([:set_start(@cursor, none)])
     (:start, some(given)) => {
       @side = @square().start?.looking else @square().exits.sides().first() else :fore
@@ -156,8 +160,8 @@ pub fn App.accept_name(edit self, subject: Subject) {
   if is_accepted { @mode = :editing }
 }
 
-// A new name on a destination's only door renames it. It then keeps its importance, unless the new
-// name has one of its own, as it may while it's off the plan to be moved.
+// A new name on a destination's only door renames it. It then keeps its importance and its group,
+// unless the new name has its own, as it may while it's off the plan to be moved.
 fn App.name_destination(edit self, name: Name?) -> Bool {
   var changes: List<Change> = [:set_destination(@cursor, name)]
   if name is some(given) and @square().destination is some(former) {
@@ -165,6 +169,11 @@ fn App.name_destination(edit self, name: Name?) -> Bool {
     is_renamed = @door_count(former) == 1 and @door_count(given) == 0
     if is_renamed and importance is not :normal and @draft.plan.importance_of(given) is :normal {
       changes.push(:set_importance(given, importance))
+    }
+
+    group = @draft.plan.group_of(former)
+    if is_renamed and group is not none and @draft.plan.group_of(given) is none {
+      changes.push(:set_group(given, group))
     }
   }
 
@@ -179,12 +188,15 @@ fn App.door_count(self, name: Name) -> Size {
   named?.doors.size else 0
 }
 
-pub fn App.cycle_importance(edit self) {
-  name = @square().destination else {
-    @notice = "There's no destination here. d adds one."
-    return
-  }
+// The destination at the cursor. If there's none, the notice says so.
+fn App.destination_to_change(edit self) -> Name? {
+  name = @square().destination
+  if name is none { @notice = "There's no destination here. d adds one." }
+  name
+}
 
+pub fn App.cycle_importance(edit self) {
+  name = @destination_to_change() else return
   next = Importance.all[(Int(@draft.plan.importance_of(name)) + 1) % Importance.all.size]
   if @revise([:set_importance(name, next)]) {
     @notice = "{name} is {next.name}, so each walk to it counts as {next.weight} on a sign."

@@ -45,3 +45,58 @@ test "importance stays with its name, and passes to another only at a rename" (
     }
   }
 }
+
+// Groups are named from the same few places as destinations, so that the names often clash.
+type Regrouping = touch(Touch) | group(Three, Place?)
+
+// What a row of three squares should hold, by the words of NOTES.md.
+data Row { doors: List<Place?>, groups: Map<Place, Place> = Map() }
+
+fn Row.after(self, step: Regrouping) -> Row {
+  var next = copy self
+  match step {
+    :touch(:name(x, place)) => {
+      next.doors[x] = place
+      if place is some(given)
+          and not @doors.has(place)
+          and not @groups.has(given)
+          and @doors[x] is some(former)
+          and not next.doors.has(former)
+          and @groups.get(former) is some(group) {
+        next.groups[given] = group
+      }
+    }
+    :touch(:erase(x)) => next.doors[x] = none
+    :touch(:cycle(_)) => {}
+    :group(x, group) => if @doors[x] is some(place) {
+      if group is some(given) { next.groups[place] = given } else { next.groups.swap_remove(place) }
+    }
+  }
+
+  clashes = next.groups.any((place, group) => next.doors.has(place) and next.doors.has(group))
+  if clashes { self } else { next }
+}
+
+test "a group stays with its name, passes on at a rename, and never shares a name" (
+  steps: List<Regrouping>,
+) {
+  var state = App.new(Ship.new()), row = Row { doors: [none, none, none] }
+  for step in [:touch(:name(0, :bar)), :touch(:name(1, :gym)), :group(0, :theatre)] + steps {
+    match step {
+      :touch(touch) => state.touch(touch)
+      :group(x, group) => {
+        (state.cursor, state.typed_name) = (at(i32(x), 0), group?.name else "")
+        state.accept_name(:group)
+      }
+    }
+
+    row = row.after(step)
+    for x, place in row.doors {
+      expect state.draft.plan.square(at(i32(x), 0)).destination == place.map(it => Name(it.name))
+    }
+
+    for place in Place.all {
+      expect state.draft.plan.group_of(place.name) == row.groups.get(place).map(it => Name(it.name))
+    }
+  }
+}

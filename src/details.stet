@@ -42,7 +42,8 @@ fn places(state: App) {
   if square.destination is some(name) {
     importance = state.draft.plan.importance_of(name)
     suffix = if importance is :normal { "" } else { " ({importance.name})" }
-    ui.text("● {name}{suffix}", style: deck_map.destination_style)
+    group = state.draft.plan.group_of(name).map(named => ", in {named}") else ""
+    ui.text("● {name}{suffix}{group}", style: deck_map.destination_style)
   }
 
   if square.start is some(start) {

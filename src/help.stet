@@ -27,10 +27,10 @@ const drawing_keys: [(Str, Str)] = [
   ("←↑↓→", "move (or h j k l)"),
   ("Space", "start or stop a corridor"),
   ("> <", "stairs up, stairs down"),
-  ("c", "cut one corridor or stairs"),
-  ("x", "erase this square"),
+  ("c x", "cut one side, erase this square"),
   ("o", "starting point"),
   ("d i", "destination, its importance"),
+  ("g", "its group, such as Food or Aft"),
 ]
 
 const deck_keys: [(Str, Str)] = [
@@ -60,6 +60,8 @@ pub fn show() {
         ui.label("The map", style: Style { underline: true })
         for (glyphs, meaning, style) in legend { entry(glyphs, meaning, style) }
       })
+
+      ui.label("One line can stand for a group (g).")
     })
   }))
 }

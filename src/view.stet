@@ -130,6 +130,7 @@ fn editing_keys(edit state: App) {
   if is_typed('x') or ui.is_pressed(:delete) { state.erase() }
   if is_typed('d') { state.ask_name(:destination) }
   if is_typed('i') { state.cycle_importance() }
+  if is_typed('g') { state.ask_name(:group) }
   if is_typed('o') { state.ask_name(:start) }
   if is_typed('A') { state.ask_name(:new_deck(:up)) }
   if is_typed('B') { state.ask_name(:new_deck(:down)) }
@@ -175,6 +176,7 @@ fn side_question(edit state: App, fitting: Fitting) {
 
 table name_title(subject: Subject) -> Str {
   :destination     => "Destination (leave it blank to remove it)"
+  :group           => "Its group (leave it blank for none)"
   :start           => "Starting point (leave it blank to remove it)"
   :this_deck       => "This deck's name"
   :new_deck(:up)   => "New deck above"

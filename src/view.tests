@@ -4,7 +4,7 @@ import ./model
 import ./sample { draw, ferry }
 import ./screen { after, render, screen_after }
 import ./ship { Ship, Spot }
-import ./sketch { at, crossroads, empty_ship }
+import ./sketch { at, crossroads, empty_ship, tee }
 
 test "arrows and letters move the cursor, and brackets change deck" {
   expect after(ferry(), "\x1b[C\x1b[C\x1b[B\x1b[Dljk]").0.cursor == at(3, 3, 1)
@@ -99,6 +99,39 @@ test "a vital destination that's moved onto a busy one's square stays vital" {
 test "two destinations that swap squares each keep their importance" {
   plan = plan_after(crossroads(), "llkiijlld{clear_name}Bar\rhhkd{clear_name}Gym\r")
   expect plan.importance_of("Bar") == :vital and plan.importance_of("Gym") == :normal
+}
+
+// These keys go from the T's start to the Cafe.
+const to_cafe = "llkk"
+
+test "g asks for a destination's group, which the panel shows, and a blank answer takes it out" {
+  expect screen_after(crossroads(), "llkigFood\r").contains("● Bar (busy), in Food")
+  expect after(tee(2), "{to_cafe}g").0.typed_name == "Food"
+  expect plan_after(tee(2), "{to_cafe}g{clear_name}\r").group_of("Cafe") is none
+  expect plan_after(tee(2), "{to_cafe}g{clear_name}\ru") == tee(2)
+  expect plan_after(tee(2), "{to_cafe}g{clear_name}\ruU").group_of("Cafe") is none
+  expect plan_after(tee(2), "{to_cafe}g{clear_name}food\r") == tee(2)
+  expect plan_after(tee(2), "{to_cafe}gx\x1b") == tee(2)
+
+  (state, screen) = after(tee(2), "g")
+  expect state.mode is :editing and screen.contains("There's no destination here.")
+}
+
+test "a name that a group and a destination would share is refused, with the reason" {
+  (keys, name) = each(
+    ("g{clear_name}gym\r", "gym"),
+    ("d{clear_name}SPORT\r", "Sport"),
+    ("d{clear_name}Food\r", "Food"),
+    ("hdSPORT\r", "Sport"),
+  )
+  (state, screen) = after(tee(2), to_cafe + keys)
+  expect screen.contains("A group and a destination can't both be called {name}.")
+  expect state.draft.plan.value == tee(2) and state.mode is :asking_name(_)
+}
+
+test "a destination keeps its group when it's renamed or moved" {
+  expect screen_after(tee(2), "{to_cafe}kd{clear_name}Diner\r").contains("● Diner, in Food")
+  expect screen_after(tee(2), "{to_cafe}xjjjd{clear_name}Cafe\r").contains("● Cafe, in Food")
 }
 
 test "decks are added, renamed and removed" {
@@ -198,6 +231,7 @@ test "leaving a walk at a guess readies the sign that it needs" {
 test "all of the help fits on a small terminal" {
   screen = screen_after(ferry(), "?")
   expect screen.contains("the next sign here") and not screen.contains("…")
+  expect screen.contains("g     its group") and screen.contains("One line can stand for a group")
   expect screen_after(ferry(), "?\x1b").contains("Gangway")
 }
 
