@@ -10,7 +10,10 @@ import ./walkways { Node, Walkways, Way, are_squares_of, is_drawn, is_unbroken }
 pub data Destination {
   name: Name,
   importance: Importance,
+  group: Size?,
   doors: List<Size>,
+  // The decks that its doors are on, from the bottom up.
+  decks: List<Size>,
   remaining: List<Int?>,
   // For each node, the fewest junctions without a sign that a shortest walk goes on to meet.
   unsigned_ahead: List<Size>,
@@ -21,15 +24,20 @@ pub fn Destination.is_beyond(self, node: Size) -> Bool {
   @remaining.get(node) is some(some(distance)) and distance > 0
 }
 
+// The members are indexes of destinations, in order.
+pub data Group { name: Name, members: List<Size> }
+
 pub data Origin { name: Name, node: Size, looking: Side }
 
 // Where someone stands, and which way they're looking.
 pub data Stance { node: Size, looking: Side, is_setting_out: Bool = false }
 
-// The destinations are in order of their names, and the origins in the order of their nodes.
+// The destinations and the groups are in order of their names, and the origins in the order of
+// their nodes.
 pub type Chart {
   pub readonly walkways: Walkways,
   pub readonly destinations: List<Destination>,
+  pub readonly groups: List<Group>,
   pub readonly origins: List<Origin>,
 }
   claim every destination in @destinations {
@@ -61,16 +69,25 @@ pub fn Chart.new(plan: Ship) -> Chart {
 
   ways = Walkways.new(plan)
   network = Network.new(ways.nodes)
+  places = doors_by_name(ways.nodes)
+  groups = groups_among(plan, places.map(place => place.0))
   var destinations = List<Destination>()
-  for (name, doors) in doors_by_name(ways.nodes) {
+  for index, (name, doors) in places {
     remaining = distances.measure(ways.nodes, network, doors)
     unsigned_ahead = count_unsigned_ahead(ways.nodes, remaining)
-    importance = plan.importance_of(name)
-    destinations.push(Destination { name, importance, doors, remaining, unsigned_ahead })
+    destinations.push(Destination {
+      name,
+      importance: plan.importance_of(name),
+      group: groups.find_where(group => group.members.has(index)),
+      doors,
+      decks: Set.of(doors.map(door => ways.nodes[door].spot.deck)).keys().sorted(),
+      remaining,
+      unsigned_ahead,
+    })
   }
 
   origins = origins_among(ways.nodes)
-  Chart { walkways: ways, destinations, origins }
+  Chart { walkways: ways, destinations, groups, origins }
 }
 
 fn doors_by_name(nodes: [Node]) -> List<(Name, List<Size>)> {
@@ -81,6 +98,16 @@ fn doors_by_name(nodes: [Node]) -> List<(Name, List<Size>)> {
   }
 
   by_key.values().sorted_by(named => unicode.name_key(named.0))
+}
+
+fn groups_among(plan: Ship, destinations: [Name]) -> List<Group> {
+  var by_key = Map<Text, Group>()
+  for index, destination in destinations {
+    name = plan.group_of(destination) else continue
+    by_key.get_or_insert(unicode.name_key(name), Group { name, members: [] }).members.push(index)
+  }
+
+  by_key.values().sorted_by(group => unicode.name_key(group.name))
 }
 
 // Works outward from the doors, so that each node's count can build on those of the nodes after it.

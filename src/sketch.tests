@@ -63,6 +63,22 @@ pub fn tee(line_count: LineCount) -> Ship {
   plan
 }
 
+// Three decks that one stairwell joins. Its sign, at (2, 3) on Main, holds one line. The Cafe and
+// the Bar are on Upper and the Grill is on Top, and all three are in Food.
+pub fn stairwell() -> Ship {
+  var plan = empty_ship(["Main", "Upper", "Top"])
+  for level in 0..3 { draw(edit plan, at(0, 3, level), "ff") }
+  for level in 0..2 { plan.apply(:draw_stairs(at(2, 3, level), :fore, :up)) }
+  plan.apply(:set_start(at(0, 3), Start { name: "Gangway", looking: :fore }))
+  plan.apply(:set_sign(at(2, 3), :aft, 1))
+  for (spot, name) in [(at(1, 3, 1), "Bar"), (at(0, 3, 1), "Cafe"), (at(1, 3, 2), "Grill")] {
+    plan.apply(:set_destination(spot, Name(name)))
+    plan.apply(:set_group(Name(name), "Food"))
+  }
+
+  plan
+}
+
 // Generated changes are made on three small decks, so that they often meet.
 pub type Three = Int where 0 <= it <= 2
 pub data Near { x: Three, y: Three, deck: Three }

@@ -1,4 +1,5 @@
 // The words on the signs, for the screen and for the sign maker.
+import ./chart { Chart }
 import ./ship { Ship }
 import ./sign { Line, Sign }
 import ./survey { Survey }
@@ -28,7 +29,8 @@ const preamble = """
   A square is given as x,y. x grows toward the bow, and y toward starboard.
   """
 
-// Every sign, deck by deck from the bottom up, and on each deck from the stern to the bow.
+// Every sign, deck by deck from the bottom up, and on each deck from the stern to the bow. Then
+// comes the directory.
 pub fn schedule(plan: Ship, found: Survey) -> Text {
   var text =
     "{found.signage.signs.size.with_noun("sign", "signs")}. {found.summary()}.\n{preamble}\n"
@@ -40,6 +42,21 @@ pub fn schedule(plan: Ship, found: Survey) -> Text {
     text.add(if written.lines.is_empty() { ", blank\n" } else { ":\n" })
     for line in in_reading_order(written) {
       text.add("  {line_text(plan, found, written.node, line)}\n")
+    }
+  }
+
+  text + directory(plan, found.signage.chart)
+}
+
+// What passengers have to know to follow a group's line. It's empty if there are no groups.
+fn directory(plan: Ship, ways: Chart) -> Text {
+  var text = ""
+  for group in ways.groups {
+    text.add("\nGroup {group.name}:\n")
+    for member in group.members {
+      destination = ways.destinations[member]
+      decks = destination.decks.map(level => Text(plan.decks[level].name))
+      text.add("  {destination.name} ({decks.join(", ")})\n")
     }
   }
 

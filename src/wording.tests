@@ -1,6 +1,6 @@
 import ./model
 import ./sample { draw, ferry }
-import ./sketch { at, crossroads, maze }
+import ./sketch { at, crossroads, maze, stairwell, tee }
 
 test "the schedule says where each sign hangs, and what's on it" {
   var plan = crossroads()
@@ -33,6 +33,42 @@ test "the schedule says where each sign hangs, and what's on it" {
       ← Bar (down to Deck 1)
 
     """
+}
+
+test "the directory follows the last sign, and gives each destination's decks" {
+  var plan = stairwell()
+  plan.apply(:set_destination(at(0, 3, 2), "Cafe"))
+  expect schedule(plan, Survey.new(plan)).ends_with("""
+    Main, square 2,3, facing aft, holds 1 line:
+      ↑ Bar (up to Upper)
+
+    Group Food:
+      Bar (Upper)
+      Cafe (Upper, Top)
+      Grill (Top)
+
+    """)
+}
+
+test "the directory goes by name whatever the case, and has only what's on the plan" {
+  var plan = tee(2)
+  plan.apply(:set_group("Spa", "beauty"))
+  plan.apply(:set_group("Gym", none))
+  plan.apply(:set_destination(at(2, 5), none))
+  plan.apply(:set_destination(at(2, 2), "bar"))
+  plan.apply(:set_destination(at(7, 7), "Cafe"))
+  expect schedule(plan, Survey.new(plan)).ends_with("""
+
+    Group beauty:
+      Spa (Main)
+
+    Group Food:
+      bar (Main)
+      Cafe (Main)
+      Grill (Main)
+
+    """)
+  expect not schedule(plan, Survey.new(plan)).contains("Sport")
 }
 
 test "the schedule has each line of each sign once" {
