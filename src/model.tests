@@ -52,7 +52,7 @@ pub fn walk_lengths(plan: Ship, spots: [Spot], name: Str) -> Map<Spot, Int> {
 }
 
 // Reads an arrow by its glyph, on a plan whose y grows downward.
-pub fn follow(plan: Ship, spot: Spot, looking: (Int, Int), line: sign.Line) -> Move {
+pub fn follow(plan: Ship, spot: Spot, looking: (Int, Int), line: sign.NameLine) -> Move {
   (x, y) = looking
   heading = match line.arrow.glyph {
     "↑" => (x, y)
@@ -137,7 +137,7 @@ pub fn is_guess(signs: Signage, visit: Visit, destination: Size) -> Bool {
   visit.has_choice and not signs.signs.any((_, written) => {
     signs.chart.walkways.nodes[written.node].spot == visit.spot
       and written.facing == visit.from
-      and written.lines.any(line => line.destination == destination)
+      and written.names.any(line => line.destination == destination)
   })
 }
 

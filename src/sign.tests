@@ -7,7 +7,7 @@ const unneeded = [Need {}, Need {}, Need {}]
 fn wording(plan: Ship, facing: Side, line_count: LineCount, needs: [Need]) -> List<Text> {
   ways = Chart.new(plan)
   node = ways.walkways.find(at(0, 0)) else panic("it's drawn")
-  Sign.write(ways, node, facing, line_count, needs).lines.map(line => {
+  Sign.write(ways, node, facing, line_count, needs).names.map(line => {
     "{line.arrow.glyph} {ways.destinations[line.destination].name}"
   })
 }

@@ -21,17 +21,17 @@ pub spec fn is_sound(chart: Chart, node: Size, facing: Side, written: Sign) -> B
     and written.facing == facing
     and node < chart.walkways.nodes.size
     and chart.walkways.nodes[node].square.signs.get(facing) is some(line_count)
-    and written.lines.size <= line_count
+    and written.names.size <= line_count
     and is_well_filled(chart, written, line_count)
-    and every line in written.lines { shortens_the_walk(chart, node, facing, line) }
+    and every line in written.names { shortens_the_walk(chart, node, facing, line) }
 }
 
 // Whether nothing that can be reached, and isn't on the sign, is needed more than something that
 // is.
 spec fn has_the_most_needed(chart: Chart, place: (Size, Side), written: Sign) -> Bool {
   every index, destination in chart.destinations {
-    if destination.is_beyond(place.0) and not written.lines.any(line => line.destination == index) {
-      every line in written.lines {
+    if destination.is_beyond(place.0) and not written.names.any(line => line.destination == index) {
+      every line in written.names {
         need_at(chart, place, line.destination, chart.origins)
           >= need_at(chart, place, index, chart.origins)
       }

@@ -8,7 +8,7 @@ fn listed(plan: Ship) -> List<Text> {
   signage = Signage.new(plan)
   node = signage.chart.walkways.find(at(0, 0)) else panic("it's drawn")
   seen = signage.sign_facing(Stance { node, looking: :fore }) else panic("it's hung")
-  seen.lines.map(line => signage.chart.destinations[line.destination].name)
+  seen.names.map(line => signage.chart.destinations[line.destination].name)
 }
 
 // There's a second Bar and a second Gym aft of the crossroads, so only the Spa's walk gets there.
@@ -37,7 +37,7 @@ test "walks that come from behind a sign have no say in it" {
   plan.apply(:set_sign(at(0, 0), :fore, 3))
   signage = Signage.new(plan)
   expect signage.signs.size == 1
-  expect signage.signs.all((_, written) => written.lines.all(line => line.need == (Need {})))
+  expect signage.signs.all((_, written) => written.names.all(line => line.need == (Need {})))
 }
 
 // A crossroads whose sign holds one line. One walk comes to it for the Spa, and `bar_walks` for the
@@ -76,7 +76,7 @@ test "every sign has the model's lines, which point the model's way" (seed: u64)
   for (spot, facing), candidates in expected {
     node = signage.chart.walkways.find(spot) else panic("it's drawn")
     written = signage.signs.get((node, facing)) else panic("a sign wasn't written")
-    found = written.lines.map(line => {
+    found = written.names.map(line => {
       name = Text(signage.chart.destinations[line.destination].name)
       (name, model.follow(plan, spot, (-facing.dx, -facing.dy), line))
     })

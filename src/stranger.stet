@@ -1,7 +1,7 @@
 // An imaginary passenger, who knows nothing about the ship but what its signs say.
 import ./chart { Origin, Stance, choice_count, stance_after }
 import ./distances { is_shortest }
-import ./sign { Line }
+import ./sign { NameLine }
 import ./signage { Signage }
 import ./walkways { Way }
 
@@ -12,18 +12,18 @@ pub table Lapse   | message: Str {
 }
 
 // Why the stranger went the way that they did.
-pub type Cue = sign(Line) | only_way | guess(Lapse)
+pub type Cue = sign(NameLine) | only_way | guess(Lapse)
 
 pub data Step { stance: Stance, cue: Cue, way: Way }
 
 // Whether a sign on this square, turned toward the stranger, has this line.
-spec fn can_read(signage: Signage, stance: Stance, line: Line) -> Bool {
-  signage.signs.get((stance.node, stance.looking.opposite())) is some(seen) and seen.lines.has(line)
+spec fn can_read(signage: Signage, stance: Stance, line: NameLine) -> Bool {
+  signage.signs.get((stance.node, stance.looking.opposite())) is some(seen) and seen.names.has(line)
 }
 
 spec fn is_told(signage: Signage, stance: Stance, destination: Size) -> Bool {
   signage.signs.get((stance.node, stance.looking.opposite())) is some(seen)
-    and seen.lines.any(line => line.destination == destination)
+    and seen.names.any(line => line.destination == destination)
 }
 
 // Whether there's no one way on, and no sign that they can read names their destination.
@@ -49,7 +49,7 @@ pub fn next_step(signage: Signage, stance: Stance, destination: Size) -> Step {
   node = signage.chart.walkways.nodes[stance.node]
   seen = signage.sign_facing(stance)
   if seen is some(facing)
-      and facing.lines.first_where(line => line.destination == destination) is some(line) {
+      and facing.names.first_where(line => line.destination == destination) is some(line) {
     way = line.follow(node, stance.looking) else panic("an arrow points along a way")
     return Step { stance, cue: :sign(line), way }
   }

@@ -61,7 +61,7 @@ fn first_guess(plan: Ship, signs: Signage, start: Spot, destination: Size) -> (S
         and (written.facing.dx, written.facing.dy) == behind
     })
 
-    told = seen.flat_map(written => written.lines).filter(line => line.destination == destination)
+    told = seen.flat_map(written => written.names).filter(line => line.destination == destination)
     options = if told is [line] {
       [follow(plan, spot, looking, line)]
     } else {
@@ -89,9 +89,9 @@ test "every arrow shortens the walk, and every sign is as full as it can be" (
       written = signs.signs.get((node, facing)) else panic("a sign wasn't written")
       reachable = lengths.count(to_place => to_place.get(spot) is some(length) and length > 0)
       line_count = plan.square(spot).signs.get(facing) else panic("it's hung")
-      expect written.lines.size == min(reachable, line_count)
-      expect Set.of(written.lines.map(line => line.destination)).size == written.lines.size
-      for line in written.lines {
+      expect written.names.size == min(reachable, line_count)
+      expect Set.of(written.names.map(line => line.destination)).size == written.names.size
+      for line in written.names {
         move = follow(plan, spot, (-facing.dx, -facing.dy), line)
         expect lengths[line.destination].get(spot)
           == lengths[line.destination].get(move.to).map(rest => rest + move.length)
@@ -149,7 +149,7 @@ test "a sign's needs are those of the strangers who really come to it" (
         moves(plan, spot).count(move => step.stance.is_setting_out or move.heading != behind) > 1
       })
 
-      line = (written.lines + written.left_off).first_where(line => line.destination == destination)
+      line = (written.names + written.left_off).first_where(line => line.destination == destination)
       weight = plan.importance_of(place.name).weight
       expect (line?.need else sign.Need {})
         == sign.Need { choosing: choosers * weight, passing: readers.size * weight }

@@ -1,11 +1,11 @@
 // The words on the signs, for the screen and for the sign maker.
 import ./chart { Chart }
 import ./ship { Ship }
-import ./sign { Line, Sign }
+import ./sign { NameLine, Sign }
 import ./survey { Survey }
 
 // Such as "← Pool (up to Lido)".
-pub fn line_text(plan: Ship, found: Survey, node: Size, line: Line) -> Text {
+pub fn line_text(plan: Ship, found: Survey, node: Size, line: NameLine) -> Text {
   chart = found.signage.chart
   text = "{line.arrow.glyph} {chart.destinations[line.destination].name}"
   level = line.stairs_to else return text
@@ -17,10 +17,10 @@ pub fn climb(plan: Ship, from: Size, to: Size) -> Text {
 }
 
 // A sign's lines from top to bottom, with those that point the same way together.
-pub fn in_reading_order(written: Sign) -> List<Line> {
-  claim is_permutation(result, written.lines)
+pub fn in_reading_order(written: Sign) -> List<NameLine> {
+  claim is_permutation(result, written.names)
 
-  written.lines.sorted_by(line => (Int(line.arrow), line.stairs_to else -1))
+  written.names.sorted_by(line => (Int(line.arrow), line.stairs_to else -1))
 }
 
 const preamble = """
@@ -39,7 +39,7 @@ pub fn schedule(plan: Ship, found: Survey) -> Text {
     line_count = node.square.signs.get(written.facing) else panic("a sign that's written is hung")
     text.add("\n{plan.decks[node.spot.deck].name}, square {node.spot.point}, ")
     text.add("facing {written.facing.toward}, holds {line_count.with_noun("line", "lines")}")
-    text.add(if written.lines.is_empty() { ", blank\n" } else { ":\n" })
+    text.add(if written.names.is_empty() { ", blank\n" } else { ":\n" })
     for line in in_reading_order(written) {
       text.add("  {line_text(plan, found, written.node, line)}\n")
     }

@@ -74,7 +74,7 @@ test "the directory goes by name whatever the case, and has only what's on the p
 test "the schedule has each line of each sign once" {
   found = Survey.new(ferry())
   printed = schedule(ferry(), found).lines().count(line => line.starts_with("  "))
-  expect printed == found.signage.signs.values().sum(written => written.lines.size)
+  expect printed == found.signage.signs.values().sum(written => written.names.size)
 }
 
 test "the schedule has the model's wording for every sign" (seed: u64) {
