@@ -87,7 +87,7 @@ pub fn show_board(state: App, written: Sign) {
       ui.text(wording.line_text(state.draft.plan.value, found, written.node, line))
     }
 
-    for _ in written.names.size..line_count { ui.label("·") }
+    for _ in written.lines().size..line_count { ui.label("·") }
   })
 }
 

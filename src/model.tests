@@ -1,8 +1,8 @@
 // A slow model of the strangers, written from the words of SPEC.md and NOTES.md. It reads the plan
 // and the signs' lines, and calls none of the code that finds ways, measures them or turns arrows.
-import ./compass { Side }
+import ./compass { Arrow, Side }
 import ./ship { Importance, Ship, Spot }
-import ./sign
+import ./sign { Sign }
 import ./signage { Signage }
 import ./sketch { at, drawn_spots }
 import ./stranger { Lapse }
@@ -52,18 +52,32 @@ pub fn walk_lengths(plan: Ship, spots: [Spot], name: Str) -> Map<Spot, Int> {
 }
 
 // Reads an arrow by its glyph, on a plan whose y grows downward.
-pub fn follow(plan: Ship, spot: Spot, looking: (Int, Int), line: sign.NameLine) -> Move {
+pub fn follow(plan: Ship, spot: Spot, looking: (Int, Int), arrow: Arrow, stairs_to: Size?) -> Move {
   (x, y) = looking
-  heading = match line.arrow.glyph {
+  heading = match arrow.glyph {
     "↑" => (x, y)
     "←" => (y, -x)
     "→" => (-y, x)
     else => (-x, -y)
   }
 
-  moves(plan, spot)
-      .first_where(move => move.heading == heading and move.stairs_to == line.stairs_to)
+  moves(plan, spot).first_where(move => move.heading == heading and move.stairs_to == stairs_to)
     else panic("an arrow points at a wall")
+}
+
+// Where a sign sends someone who looks on it for this name, and failing that for its group.
+pub fn told_move(plan: Ship, signs: Signage, written: Sign, name: Str) -> Move? {
+  spot = signs.chart.walkways.nodes[written.node].spot
+  looking = (-written.facing.dx, -written.facing.dy)
+  for line in written.names {
+    if signs.chart.destinations[line.destination].name == name {
+      return follow(plan, spot, looking, line.arrow, line.stairs_to)
+    }
+  }
+
+  group = try plan.group_of(name)
+  line = try written.group_lines.first_where(line => signs.chart.groups[line.group].name == group)
+  follow(plan, spot, looking, line.arrow, line.stairs_to)
 }
 
 fn side_toward(heading: (Int, Int)) -> Side {
@@ -133,11 +147,11 @@ pub fn walks(plan: Ship, name: Str) -> List<Walk> {
   found
 }
 
-pub fn is_guess(signs: Signage, visit: Visit, destination: Size) -> Bool {
+pub fn is_guess(plan: Ship, signs: Signage, visit: Visit, name: Str) -> Bool {
   visit.has_choice and not signs.signs.any((_, written) => {
     signs.chart.walkways.nodes[written.node].spot == visit.spot
       and written.facing == visit.from
-      and written.names.any(line => line.destination == destination)
+      and told_move(plan, signs, written, name) is not none
   })
 }
 

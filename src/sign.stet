@@ -2,6 +2,7 @@
 import ./chart { Chart, Stance }
 import ./compass { Arrow, Side }
 import ./deck { LineCount }
+import ./filling
 import ./walkways { Node, Way }
 
 // The walks to one destination that come face to face with a sign, weighted by its importance.
@@ -11,8 +12,32 @@ pub data Need { choosing: Size = 0, passing: Size = 0 }
 // If the arrow points at stairs, `stairs_to` is the deck to leave them at.
 pub data NameLine { destination: Size, arrow: Arrow, stairs_to: Size?, need: Need }
 
-// `left_off` has the lines that there's no room for. Both lists begin with the most needed.
-pub data Sign { node: Size, facing: Side, names: List<NameLine>, left_off: List<NameLine> }
+// This stands for each destination in the group that the sign doesn't name, unless it's right here.
+pub data GroupLine { group: Size, arrow: Arrow, stairs_to: Size? }
+
+pub type Line = name(NameLine) | group(GroupLine)
+
+// `left_off` has the names that there's no room for. It and `names` begin with the most needed.
+pub data Sign {
+  node: Size,
+  facing: Side,
+  names: List<NameLine>,
+  group_lines: List<GroupLine>,
+  left_off: List<NameLine>,
+}
+
+pub fn Sign.lines(self) -> List<Line> {
+  @names.map(line => Line.name(line)) + @group_lines.map(line => Line.group(line))
+}
+
+// A reader looks for their destination's name, and failing that for its group.
+pub fn Sign.line_for(self, destination: Size, group: Size?) -> Line? {
+  if @names.first_where(line => line.destination == destination) is some(line) {
+    return :name(line)
+  }
+
+  :group(try @group_lines.first_where(line => line.group == group))
+}
 
 // The way that this line sends someone who reads it here, while looking that way.
 pub fn NameLine.follow(self, node: Node, looking: Side) -> Way? {
@@ -23,31 +48,86 @@ pub fn NameLine.follow(self, node: Node, looking: Side) -> Way? {
   node.ways.first_where(way => way.side == looking.turned(@arrow) and way.stairs_to == @stairs_to)
 }
 
-// Whether a reader who stands facing the sign, and does as the line says, gets closer by every step
-// of the way that they take.
-pub spec fn shortens_the_walk(chart: Chart, node: Size, facing: Side, line: NameLine) -> Bool {
+pub fn GroupLine.follow(self, node: Node, looking: Side) -> Way? {
+  claim if result is some(way) {
+    node.ways.has(way) and looking.arrow_to(way.side) == @arrow and way.stairs_to == @stairs_to
+  }
+
+  node.ways.first_where(way => way.side == looking.turned(@arrow) and way.stairs_to == @stairs_to)
+}
+
+pub fn Line.follow(self, node: Node, looking: Side) -> Way? {
+  match self {
+    :name(line) => line.follow(node, looking)
+    :group(line) => line.follow(node, looking)
+  }
+}
+
+// Whether this sends someone just where their destination's own line would.
+pub fn GroupLine.agrees_with(self, own: NameLine) -> Bool {
+  @arrow == own.arrow and @stairs_to == own.stairs_to
+}
+
+// Whether a reader who stands facing the sign, and does as the line says, gets closer to this
+// destination by every step of the way that they take.
+pub spec fn shortens_the_walk(
+  chart: Chart,
+  node: Size,
+  facing: Side,
+  line: Line,
+  destination: Size,
+) -> Bool {
   node < chart.walkways.nodes.size
-    and line.destination < chart.destinations.size
+    and chart.destinations.get(destination) is some(goal)
     and line.follow(chart.walkways.nodes[node], facing.opposite()) is some(way)
-    and chart.destinations[line.destination].remaining[node] is some(before)
-    and chart.destinations[line.destination].remaining.get(way.to) is some(some(after))
+    and goal.remaining[node] is some(before)
+    and goal.remaining.get(way.to) is some(some(after))
     and after < before
     and after + way.length == before
 }
 
-// Whether each destination that can be reached has a line, or else was left off a sign that's full
-// of lines that are needed at least as much. A sign isn't filled by saying one thing twice.
+// Whether each line shortens the walk to all that it stands for.
+pub spec fn misleads_nobody(chart: Chart, written: Sign) -> Bool {
+  are_names_right = every line in written.names {
+    shortens_the_walk(chart, written.node, written.facing, :name(line), line.destination)
+  }
+
+  are_names_right and every line in written.group_lines {
+    every index, destination in chart.destinations {
+      if destination.group == line.group and not written.has_name(index) {
+        destination.remaining.get(written.node) is some(some(0))
+          or shortens_the_walk(chart, written.node, written.facing, :group(line), index)
+      }
+    }
+  }
+}
+
+pub spec fn Sign.size(self) -> Int { @names.size + @group_lines.size }
+
+pub spec fn Sign.has_name(self, destination: Size) -> Bool {
+  @names.any(line => line.destination == destination)
+}
+
+pub spec fn Sign.has_line_for_group_of(self, chart: Chart, destination: Size) -> Bool {
+  chart.destinations.get(destination) is some(goal)
+    and @group_lines.any(line => goal.group == line.group)
+}
+
+pub spec fn Sign.tells(self, chart: Chart, destination: Size) -> Bool {
+  @has_name(destination) or @has_line_for_group_of(chart, destination)
+}
+
+// Whether each destination that can be reached is named, or else was left off a sign that's full. A
+// sign isn't filled by saying one thing twice.
 pub spec fn is_well_filled(chart: Chart, written: Sign, line_count: LineCount) -> Bool {
   is_complete = every index, destination in chart.destinations {
-    if destination.is_beyond(written.node) {
-      written.names.any(line => line.destination == index)
-        or written.left_off.any(line => line.destination == index)
+    if destination.is_beyond(written.node) and not written.has_name(index) {
+      written.size() == line_count and written.left_off.any(line => line.destination == index)
     }
   }
 
-  is_complete and has_no_repeats(written.names) and every dropped in written.left_off {
-    written.names.size == line_count
-      and every line in written.names { line.need.choosing >= dropped.need.choosing }
+  is_complete and has_no_repeats(written.names) and every line in written.group_lines {
+    written.group_lines.count(other => other.group == line.group) == 1
   }
 }
 
@@ -72,25 +152,38 @@ pub fn Sign.write(
   require node < chart.walkways.nodes.size, needs.size == chart.destinations.size
 
   claim result.node == node and result.facing == facing
-  claim result.names.size <= line_count
-  claim every line in result.names { shortens_the_walk(chart, node, facing, line) }
+  claim result.size() <= line_count
+  claim misleads_nobody(chart, result)
   claim is_well_filled(chart, result, line_count)
   claim every line in result.names { has_its_need(line, needs) }
   claim every line in result.left_off { has_its_need(line, needs) }
 
-  // A destination that can be reached is left off only if the sign is full of ones that are needed
-  // at least as much.
+  // A destination that can be reached goes untold only if each line is for one that's needed at
+  // least as much. The lines of a group that has a line count together.
   claim every index, destination in chart.destinations {
-    if destination.is_beyond(node) and not result.names.any(line => line.destination == index) {
-      result.names.size == line_count
-        and every line in result.names { needs[line.destination].choosing >= needs[index].choosing }
+    if destination.is_beyond(node) and not result.tells(chart, index) {
+      (every line in result.names {
+        needs[line.destination].choosing >= needs[index].choosing
+          or result.has_line_for_group_of(chart, line.destination)
+      })
+        and every line in result.group_lines {
+          any other, member in chart.destinations {
+            member.group == line.group and needs[other].choosing >= needs[index].choosing
+          }
+        }
     }
   }
 
-  var lines = possible_lines(chart, node, facing, needs)
-  lines.sort_by(line => rank(chart, node, line))
-  left_off = lines.split_off(min(line_count, lines.size))
-  Sign { node, facing, names: lines, left_off }
+  var ranked = possible_lines(chart, node, facing, needs)
+  ranked.sort_by(line => rank(chart, node, line))
+  (names, group_lines) = filling.fill(chart, node, ranked, line_count)
+  Sign {
+    node,
+    facing,
+    names: names.sorted_by(line => rank(chart, node, line)),
+    group_lines,
+    left_off: ranked.filter(line => not names.has(line)),
+  }
 }
 
 // A line for each destination that can be reached from here.
@@ -98,7 +191,8 @@ fn possible_lines(chart: Chart, node: Size, facing: Side, needs: [Need]) -> List
   require node < chart.walkways.nodes.size, needs.size == chart.destinations.size
 
   claim every line in result {
-    shortens_the_walk(chart, node, facing, line) and line.need == needs[line.destination]
+    shortens_the_walk(chart, node, facing, :name(line), line.destination)
+      and line.need == needs[line.destination]
   }
 
   claim has_no_repeats(result)
@@ -121,8 +215,8 @@ fn possible_lines(chart: Chart, node: Size, facing: Side, needs: [Need]) -> List
 }
 
 // The lowest rank gets a line first. Lines that no walk needs go to what lies onward, and then to
-// what's important and near.
-fn rank(chart: Chart, node: Size, line: NameLine) -> (Int, Int, Bool, Int, Int) {
+// what's important and near. Ties go by name.
+fn rank(chart: Chart, node: Size, line: NameLine) -> (Int, Int, Bool, Int, Int, Size) {
   destination = chart.destinations[line.destination]
   (
     -line.need.choosing,
@@ -130,5 +224,6 @@ fn rank(chart: Chart, node: Size, line: NameLine) -> (Int, Int, Bool, Int, Int) 
     line.arrow == :back,
     -destination.importance.weight,
     destination.remaining[node] else panic("a line is for a destination that can be reached"),
+    line.destination,
   )
 }

@@ -2,7 +2,7 @@
 import ./chart { Chart, Origin, Stance, choice_count, is_chart_of }
 import ./compass { Side }
 import ./ship { Ship }
-import ./sign { Need, Sign, is_well_filled, shortens_the_walk }
+import ./sign { Need, Sign, is_well_filled, misleads_nobody }
 
 // The signs are by their node and the side that they face, and in that order. The screen, the
 // stranger and the export all take their wording from here.
@@ -21,20 +21,26 @@ pub spec fn is_sound(chart: Chart, node: Size, facing: Side, written: Sign) -> B
     and written.facing == facing
     and node < chart.walkways.nodes.size
     and chart.walkways.nodes[node].square.signs.get(facing) is some(line_count)
-    and written.names.size <= line_count
+    and written.size() <= line_count
     and is_well_filled(chart, written, line_count)
-    and every line in written.names { shortens_the_walk(chart, node, facing, line) }
+    and misleads_nobody(chart, written)
 }
 
-// Whether nothing that can be reached, and isn't on the sign, is needed more than something that
-// is.
+// Whether nothing that can be reached, and isn't told, is needed more than something that has a
+// line. The lines of a group that has a line count together, as its most needed destination.
 spec fn has_the_most_needed(chart: Chart, place: (Size, Side), written: Sign) -> Bool {
   every index, destination in chart.destinations {
-    if destination.is_beyond(place.0) and not written.names.any(line => line.destination == index) {
-      every line in written.names {
-        need_at(chart, place, line.destination, chart.origins)
-          >= need_at(chart, place, index, chart.origins)
-      }
+    if destination.is_beyond(place.0) and not written.tells(chart, index) {
+      need = need_at(chart, place, index, chart.origins)
+      (every line in written.names {
+        need_at(chart, place, line.destination, chart.origins) >= need
+          or written.has_line_for_group_of(chart, line.destination)
+      })
+        and every line in written.group_lines {
+          any other, member in chart.destinations {
+            member.group == line.group and need_at(chart, place, other, chart.origins) >= need
+          }
+        }
     }
   }
 }

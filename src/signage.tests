@@ -78,7 +78,7 @@ test "every sign has the model's lines, which point the model's way" (seed: u64)
     written = signage.signs.get((node, facing)) else panic("a sign wasn't written")
     found = written.names.map(line => {
       name = Text(signage.chart.destinations[line.destination].name)
-      (name, model.follow(plan, spot, (-facing.dx, -facing.dy), line))
+      (name, model.follow(plan, spot, (-facing.dx, -facing.dy), line.arrow, line.stairs_to))
     })
 
     expect found == candidates.map(line => (line.name, line.move))

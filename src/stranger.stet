@@ -1,7 +1,7 @@
 // An imaginary passenger, who knows nothing about the ship but what its signs say.
 import ./chart { Origin, Stance, choice_count, stance_after }
 import ./distances { is_shortest }
-import ./sign { NameLine }
+import ./sign { Line }
 import ./signage { Signage }
 import ./walkways { Way }
 
@@ -12,21 +12,28 @@ pub table Lapse   | message: Str {
 }
 
 // Why the stranger went the way that they did.
-pub type Cue = sign(NameLine) | only_way | guess(Lapse)
+pub type Cue = sign(Line) | only_way | guess(Lapse)
 
 pub data Step { stance: Stance, cue: Cue, way: Way }
 
-// Whether a sign on this square, turned toward the stranger, has this line.
-spec fn can_read(signage: Signage, stance: Stance, line: NameLine) -> Bool {
-  signage.signs.get((stance.node, stance.looking.opposite())) is some(seen) and seen.names.has(line)
+// Whether a sign on this square, turned toward the stranger, has this line, and it's the one for
+// their destination.
+spec fn can_read(signage: Signage, stance: Stance, destination: Size, line: Line) -> Bool {
+  seen = signage.signs.get((stance.node, stance.looking.opposite())) else return false
+  match line {
+    :name(own) => seen.names.has(own) and own.destination == destination
+    :group(shared) => seen.group_lines.has(shared)
+      and signage.chart.destinations.get(destination)?.group == shared.group
+      and not seen.has_name(destination)
+  }
 }
 
 spec fn is_told(signage: Signage, stance: Stance, destination: Size) -> Bool {
   signage.signs.get((stance.node, stance.looking.opposite())) is some(seen)
-    and seen.names.any(line => line.destination == destination)
+    and seen.tells(signage.chart, destination)
 }
 
-// Whether there's no one way on, and no sign that they can read names their destination.
+// Whether there's no one way on, and no sign that they can read tells them the way.
 pub spec fn must_guess(signage: Signage, stance: Stance, destination: Size) -> Bool {
   not is_told(signage, stance, destination) and choice_count(signage.chart, stance) != 1
 }
@@ -39,17 +46,16 @@ pub fn next_step(signage: Signage, stance: Stance, destination: Size) -> Step {
 
   claim result.stance == stance
   claim if result.cue is :sign(line) {
-    can_read(signage, stance, line)
-      and line.destination == destination
+    can_read(signage, stance, destination, line)
       and line.follow(signage.chart.walkways.nodes[stance.node], stance.looking) == result.way
   }
 
   claim (result.cue is :guess(_)) == must_guess(signage, stance, destination)
 
   node = signage.chart.walkways.nodes[stance.node]
+  goal = signage.chart.destinations[destination]
   seen = signage.sign_facing(stance)
-  if seen is some(facing)
-      and facing.names.first_where(line => line.destination == destination) is some(line) {
+  if seen is some(facing) and facing.line_for(destination, goal.group) is some(line) {
     way = line.follow(node, stance.looking) else panic("an arrow points along a way")
     return Step { stance, cue: :sign(line), way }
   }

@@ -2,7 +2,7 @@ import ./compass { Side }
 import ./deck { Start }
 import ./ship { Ship }
 import ./sample { draw }
-import ./sketch { at, crossroads, empty_ship }
+import ./sketch { at, crossroads, empty_ship, tee }
 
 // What the stranger from the first origin goes by at each step.
 fn cues(plan: Ship, name: Str) -> List<Text> {
@@ -10,7 +10,8 @@ fn cues(plan: Ship, name: Str) -> List<Text> {
   destination =
     signs.chart.destinations.find_where(place => place.name == name) else panic("it's drawn")
   walk(signs, signs.chart.origins[0], destination).map(step => match step.cue {
-    :sign(line) => Text(line.arrow.glyph)
+    :sign(:name(line)) => Text(line.arrow.glyph)
+    :sign(:group(line)) => "{line.arrow.glyph} {signs.chart.groups[line.group].name}"
     :only_way => "-"
     :guess(lapse) => lapse.name
   })
@@ -53,4 +54,11 @@ test "stairs to several decks are a choice, and people come out of them turned r
   plan.apply(:set_sign(at(0, 0), :aft, 1))
   plan.apply(:set_sign(at(0, 0, 2), :fore, 1))
   expect cues(plan, "Pool") == ["↑", "←"]
+}
+
+test "a stranger goes by their destination's name, and failing that by its group" {
+  var plan = tee(3)
+  plan.apply(:set_group("Spa", "Food"))
+  expect cues(plan, "Cafe") == ["-", "-", "← Food", "-"]
+  expect cues(plan, "Spa") == ["-", "-", "→", "-", "-"]
 }

@@ -1,4 +1,4 @@
-import ./model { follow, moves, walk_lengths }
+import ./model { moves, told_move, walk_lengths }
 import ./sign
 import ./deck { Start }
 import ./sample { draw }
@@ -54,16 +54,17 @@ test "a destination that's cut off is reported, and one that's at the start isn'
 fn first_guess(plan: Ship, signs: Signage, start: Spot, destination: Size) -> (Spot, (Int, Int))? {
   side = (plan.square(start).start else panic("it's a start")).looking
   var spot = start, looking = (side.dx, side.dy)
-  while plan.square(spot).destination != signs.chart.destinations[destination].name {
+  name = signs.chart.destinations[destination].name
+  while plan.square(spot).destination != name {
     behind = (-looking.0, -looking.1)
     seen = signs.signs.values().filter(written => {
       signs.chart.walkways.nodes[written.node].spot == spot
         and (written.facing.dx, written.facing.dy) == behind
     })
 
-    told = seen.flat_map(written => written.names).filter(line => line.destination == destination)
-    options = if told is [line] {
-      [follow(plan, spot, looking, line)]
+    told = seen.filter_map(written => told_move(plan, signs, written, name))
+    options = if told is [move] {
+      [move]
     } else {
       moves(plan, spot).filter(move => spot == start or move.heading != behind)
     }
@@ -89,12 +90,18 @@ test "every arrow shortens the walk, and every sign is as full as it can be" (
       written = signs.signs.get((node, facing)) else panic("a sign wasn't written")
       reachable = lengths.count(to_place => to_place.get(spot) is some(length) and length > 0)
       line_count = plan.square(spot).signs.get(facing) else panic("it's hung")
-      expect written.names.size == min(reachable, line_count)
+      expect written.lines().size == min(reachable, line_count)
       expect Set.of(written.names.map(line => line.destination)).size == written.names.size
-      for line in written.names {
-        move = follow(plan, spot, (-facing.dx, -facing.dy), line)
-        expect lengths[line.destination].get(spot)
-          == lengths[line.destination].get(move.to).map(rest => rest + move.length)
+      expect Set.of(written.group_lines.map(line => line.group)).size == written.group_lines.size
+      for index, place in signs.chart.destinations {
+        if lengths[index].get(spot) == 0 {
+          expect written.names.all(line => line.destination != index)
+          continue
+        }
+
+        move = told_move(plan, signs, written, place.name) else continue
+        rest = lengths[index].get(move.to) else panic("it points at what can't be reached")
+        expect lengths[index].get(spot) == rest + move.length
       }
     }
   }
@@ -164,7 +171,7 @@ test "every guess is marked, with its reason and its walks, and nothing else is"
   var expected = Map<(Spot, Side), Gap>(), journeys = List<Journey>()
   for destination, place in chart.destinations {
     for walk in model.walks(plan, place.name) {
-      guesses = walk.visits.filter(visit => model.is_guess(found.signage, visit, destination))
+      guesses = walk.visits.filter(visit => model.is_guess(plan, found.signage, visit, place.name))
       for index, guess in guesses {
         lapse = model.lapse(plan, guess.spot, guess.from)
         blank = Gap { spot: guess.spot, from: guess.from, lapse }

@@ -1,26 +1,34 @@
 // The words on the signs, for the screen and for the sign maker.
 import ./chart { Chart }
 import ./ship { Ship }
-import ./sign { NameLine, Sign }
+import ./sign { Line, Sign }
 import ./survey { Survey }
 
 // Such as "← Pool (up to Lido)".
-pub fn line_text(plan: Ship, found: Survey, node: Size, line: NameLine) -> Text {
-  chart = found.signage.chart
-  text = "{line.arrow.glyph} {chart.destinations[line.destination].name}"
-  level = line.stairs_to else return text
-  "{text} ({climb(plan, chart.walkways.nodes[node].spot.deck, level)})"
+pub fn line_text(plan: Ship, found: Survey, node: Size, line: Line) -> Text {
+  ways = found.signage.chart
+  (text, stairs_to) = match line {
+    :name(own) => ("{own.arrow.glyph} {ways.destinations[own.destination].name}", own.stairs_to)
+    :group(shared) => ("{shared.arrow.glyph} {ways.groups[shared.group].name}", shared.stairs_to)
+  }
+
+  level = stairs_to else return text
+  "{text} ({climb(plan, ways.walkways.nodes[node].spot.deck, level)})"
 }
 
 pub fn climb(plan: Ship, from: Size, to: Size) -> Text {
   "{if to > from { "up" } else { "down" }} to {plan.decks[to].name}"
 }
 
-// A sign's lines from top to bottom, with those that point the same way together.
-pub fn in_reading_order(written: Sign) -> List<NameLine> {
-  claim is_permutation(result, written.names)
+// A sign's lines from top to bottom, with those that point the same way together. Groups come after
+// names.
+pub fn in_reading_order(written: Sign) -> List<Line> {
+  claim is_permutation(result, written.lines())
 
-  written.names.sorted_by(line => (Int(line.arrow), line.stairs_to else -1))
+  written.lines().sorted_by(line => match line {
+    :name(own) => (Int(own.arrow), false, own.stairs_to else -1)
+    :group(shared) => (Int(shared.arrow), true, Int(shared.group))
+  })
 }
 
 const preamble = """
@@ -39,7 +47,7 @@ pub fn schedule(plan: Ship, found: Survey) -> Text {
     line_count = node.square.signs.get(written.facing) else panic("a sign that's written is hung")
     text.add("\n{plan.decks[node.spot.deck].name}, square {node.spot.point}, ")
     text.add("facing {written.facing.toward}, holds {line_count.with_noun("line", "lines")}")
-    text.add(if written.names.is_empty() { ", blank\n" } else { ":\n" })
+    text.add(if written.lines().is_empty() { ", blank\n" } else { ":\n" })
     for line in in_reading_order(written) {
       text.add("  {line_text(plan, found, written.node, line)}\n")
     }
