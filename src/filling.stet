@@ -4,7 +4,7 @@
 // only for room, so the shortest wording of the sign is the shortest wording of each.
 import ./chart { Chart }
 import ./deck { LineCount }
-import ./sign { GroupLine, NameLine }
+import ./sign { GroupLine, Landing, NameLine }
 
 // What a sign is asked to do for a destination.
 type Demand = tell | name
@@ -33,7 +33,7 @@ fn Part.for_group(chart: Chart, node: Size, group: Size, members: [NameLine]) ->
     index => chart.destinations[index].remaining[node] is not none
   ) {
     for group_line in possible_group_lines(group, members) {
-      names = members.filter(line => not group_line.agrees_with(line))
+      names = members.filter(line => not group_line.agrees_with(chart, line))
       wordings.push(Wording { names, group_line })
     }
   }
@@ -41,10 +41,17 @@ fn Part.for_group(chart: Chart, node: Size, group: Size, members: [NameLine]) ->
   Part { wordings }
 }
 
+// Those that name a deck come first, since they're preferred where both would do.
 fn possible_group_lines(group: Size, members: [NameLine]) -> List<GroupLine> {
   var group_lines = List<GroupLine>()
   for line in members {
-    group_lines.push_unique(GroupLine { group, arrow: line.arrow, stairs_to: line.stairs_to })
+    landing = line.stairs_to.map(level => Landing.deck(level))
+    group_lines.push_unique(GroupLine { group, arrow: line.arrow, landing })
+  }
+
+  for line in members {
+    if line.stairs_to is none { continue }
+    group_lines.push_unique(GroupLine { group, arrow: line.arrow, landing: :own_deck })
   }
 
   group_lines

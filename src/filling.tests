@@ -82,3 +82,29 @@ test "at stairs, a group's line names the deck if all that it stands for leave t
   expect reading(plan) == "↑ Food (up to Upper)"
   expect summary(plan).starts_with("2 of 3 walks guided")
 }
+
+test "a group that leaves at different decks goes by stairs, if each is on just its deck" {
+  var plan = stairwell()
+  expect reading(plan) == "↑ Food (by stairs)"
+  expect summary(plan) == "3 of 3 walks guided all the way"
+
+  plan.apply(:set_destination(at(0, 3, 2), "Cafe"))
+  expect reading(plan) == "↑ Bar (up to Upper)"
+  expect summary(plan).starts_with("1 of 3 walks guided")
+}
+
+test "once the rest are named, a group that leaves at one deck says which" {
+  var plan = stairwell()
+  plan.apply(:set_importance("Grill", :busy))
+  plan.apply(:set_sign(at(2, 3), :aft, 2))
+  expect reading(plan) == "↑ Grill (up to Top) / ↑ Food (up to Upper)"
+}
+
+test "by stairs isn't for a destination that's on another deck than the one where it leaves" {
+  var plan = stairwell()
+  plan.apply(:insert_deck(3, "Sun"))
+  plan.apply(:draw_stairs(at(0, 3, 2), :aft, :up))
+  plan.apply(:set_destination(at(1, 3, 2), none))
+  plan.apply(:set_destination(at(0, 3, 3), "Grill"))
+  expect reading(plan) == "↑ Bar (up to Upper)"
+}

@@ -77,7 +77,27 @@ pub fn told_move(plan: Ship, signs: Signage, written: Sign, name: Str) -> Move? 
 
   group = try plan.group_of(name)
   line = try written.group_lines.first_where(line => signs.chart.groups[line.group].name == group)
-  follow(plan, spot, looking, line.arrow, line.stairs_to)
+  stairs_to = line.landing.map(landing => match landing {
+    :deck(level) => level
+    :own_deck => {
+      [only] = decks_of(plan, name) else panic("a stranger can't tell which deck to go to")
+      only
+    }
+  })
+
+  follow(plan, spot, looking, line.arrow, stairs_to)
+}
+
+// The decks that a destination has doors on, from the bottom up.
+pub fn decks_of(plan: Ship, name: Str) -> List<Size> {
+  var levels = List<Size>()
+  for level, each_deck in plan.decks {
+    has_door =
+      each_deck.squares.any((_, square) => square.destination is some(here) and here == name)
+    if has_door { levels.push(level) }
+  }
+
+  levels
 }
 
 fn side_toward(heading: (Int, Int)) -> Side {

@@ -12,8 +12,11 @@ pub data Need { choosing: Size = 0, passing: Size = 0 }
 // If the arrow points at stairs, `stairs_to` is the deck to leave them at.
 pub data NameLine { destination: Size, arrow: Arrow, stairs_to: Size?, need: Need }
 
+// Where a group's line says to leave the stairs: at one deck, or each at their destination's.
+pub type Landing = deck(Size) | own_deck
+
 // This stands for each destination in the group that the sign doesn't name, unless it's right here.
-pub data GroupLine { group: Size, arrow: Arrow, stairs_to: Size? }
+pub data GroupLine { group: Size, arrow: Arrow, landing: Landing? }
 
 pub type Line = name(NameLine) | group(GroupLine)
 
@@ -48,24 +51,37 @@ pub fn NameLine.follow(self, node: Node, looking: Side) -> Way? {
   node.ways.first_where(way => way.side == looking.turned(@arrow) and way.stairs_to == @stairs_to)
 }
 
-pub fn GroupLine.follow(self, node: Node, looking: Side) -> Way? {
+// The same, for someone who knows that their destination has doors on these decks.
+pub fn GroupLine.follow(self, node: Node, looking: Side, decks: [Size]) -> Way? {
   claim if result is some(way) {
-    node.ways.has(way) and looking.arrow_to(way.side) == @arrow and way.stairs_to == @stairs_to
+    node.ways.has(way) and looking.arrow_to(way.side) == @arrow and match @landing {
+      none => way.stairs_to is none
+      some(:deck(level)) => way.stairs_to == level
+      some(:own_deck) => decks is [only] and way.stairs_to == only
+    }
   }
 
-  node.ways.first_where(way => way.side == looking.turned(@arrow) and way.stairs_to == @stairs_to)
+  node.ways.first_where(way => way.side == looking.turned(@arrow) and @lands(way.stairs_to, decks))
 }
 
-pub fn Line.follow(self, node: Node, looking: Side) -> Way? {
+fn GroupLine.lands(self, stairs_to: Size?, decks: [Size]) -> Bool {
+  match @landing {
+    none => stairs_to is none
+    some(:deck(level)) => stairs_to == level
+    some(:own_deck) => decks is [only] and stairs_to == only
+  }
+}
+
+pub fn Line.follow(self, node: Node, looking: Side, decks: [Size]) -> Way? {
   match self {
     :name(line) => line.follow(node, looking)
-    :group(line) => line.follow(node, looking)
+    :group(line) => line.follow(node, looking, decks)
   }
 }
 
 // Whether this sends someone just where their destination's own line would.
-pub fn GroupLine.agrees_with(self, own: NameLine) -> Bool {
-  @arrow == own.arrow and @stairs_to == own.stairs_to
+pub fn GroupLine.agrees_with(self, chart: Chart, own: NameLine) -> Bool {
+  @arrow == own.arrow and @lands(own.stairs_to, chart.destinations[own.destination].decks)
 }
 
 // Whether a reader who stands facing the sign, and does as the line says, gets closer to this
@@ -79,7 +95,7 @@ pub spec fn shortens_the_walk(
 ) -> Bool {
   node < chart.walkways.nodes.size
     and chart.destinations.get(destination) is some(goal)
-    and line.follow(chart.walkways.nodes[node], facing.opposite()) is some(way)
+    and line.follow(chart.walkways.nodes[node], facing.opposite(), goal.decks) is some(way)
     and goal.remaining[node] is some(before)
     and goal.remaining.get(way.to) is some(some(after))
     and after < before

@@ -47,7 +47,11 @@ pub fn next_step(signage: Signage, stance: Stance, destination: Size) -> Step {
   claim result.stance == stance
   claim if result.cue is :sign(line) {
     can_read(signage, stance, destination, line)
-      and line.follow(signage.chart.walkways.nodes[stance.node], stance.looking) == result.way
+      and line.follow(
+        signage.chart.walkways.nodes[stance.node],
+        stance.looking,
+        signage.chart.destinations[destination].decks,
+      ) == result.way
   }
 
   claim (result.cue is :guess(_)) == must_guess(signage, stance, destination)
@@ -56,7 +60,7 @@ pub fn next_step(signage: Signage, stance: Stance, destination: Size) -> Step {
   goal = signage.chart.destinations[destination]
   seen = signage.sign_facing(stance)
   if seen is some(facing) and facing.line_for(destination, goal.group) is some(line) {
-    way = line.follow(node, stance.looking) else panic("an arrow points along a way")
+    way = line.follow(node, stance.looking, goal.decks) else panic("an arrow points along a way")
     return Step { stance, cue: :sign(line), way }
   }
 

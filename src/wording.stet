@@ -1,19 +1,24 @@
 // The words on the signs, for the screen and for the sign maker.
 import ./chart { Chart }
 import ./ship { Ship }
-import ./sign { Line, Sign }
+import ./sign { Landing, Line, Sign }
 import ./survey { Survey }
 
-// Such as "← Pool (up to Lido)".
+// Such as "← Pool (up to Lido)" or "↑ Food (by stairs)".
 pub fn line_text(plan: Ship, found: Survey, node: Size, line: Line) -> Text {
   ways = found.signage.chart
-  (text, stairs_to) = match line {
-    :name(own) => ("{own.arrow.glyph} {ways.destinations[own.destination].name}", own.stairs_to)
-    :group(shared) => ("{shared.arrow.glyph} {ways.groups[shared.group].name}", shared.stairs_to)
+  (text, landing) = match line {
+    :name(own) => (
+      "{own.arrow.glyph} {ways.destinations[own.destination].name}",
+      own.stairs_to.map(level => Landing.deck(level)),
+    )
+    :group(shared) => ("{shared.arrow.glyph} {ways.groups[shared.group].name}", shared.landing)
   }
 
-  level = stairs_to else return text
-  "{text} ({climb(plan, ways.walkways.nodes[node].spot.deck, level)})"
+  match landing else return text {
+    :deck(level) => "{text} ({climb(plan, ways.walkways.nodes[node].spot.deck, level)})"
+    :own_deck => "{text} (by stairs)"
+  }
 }
 
 pub fn climb(plan: Ship, from: Size, to: Size) -> Text {
