@@ -4,7 +4,7 @@ import ./model { side_words }
 import ./sample { draw }
 import ./screen { Desk, paragraphs, screen_after }
 import ./ship { Ship }
-import ./sketch { Three, at, crossroads, drawn_spots, maze }
+import ./sketch { Three, at, crossroads, drawn_spots, each_maze, maze }
 
 test "a full sign shows its own lines, and not those that were left off" {
   var plan = crossroads()
@@ -20,7 +20,7 @@ test "Tab shows each sign of a square, with the model's lines and no more rows t
   seed: u64,
   level: Three,
 ) {
-  plan = maze(seed)
+  plan = each_maze(seed)
   lines = model.sign_lines(plan)
   var desk = Desk.new(plan)
   for spot in drawn_spots(plan).filter(spot => spot.deck == level) {

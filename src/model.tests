@@ -181,18 +181,108 @@ table walk_weight(importance: Importance) -> Int {
   :vital  => 10
 }
 
-// A line that a sign could have. The lowest rank has the best right to be on it.
+// A name that a sign could have. The lowest rank has the best right to be on it.
 pub data Candidate { name: Text, move: Move, rank: (Int, Int, Bool, Int, Int, Text) }
 
-// The lines of every sign, from the most needed down, by its spot and the side that it faces.
-pub fn sign_lines(plan: Ship) -> Map<(Spot, Side), List<Candidate>> {
+// A group's line, with the destinations that it stands for.
+pub data SharedLine { group: Text, members: List<Candidate> }
+
+// What a sign says. Its names are from the most needed down, and its groups go by name.
+pub data Wording { names: List<Candidate>, groups: List<SharedLine> }
+
+pub fn Wording.has_name(self, name: Str) -> Bool { @names.any(line => line.name == name) }
+
+pub fn Wording.tells(self, name: Str) -> Bool {
+  @has_name(name) or @groups.any(line => line.members.any(member => member.name == name))
+}
+
+// A destination, with what a sign has to know to say whether its group may have a line.
+data Place { name: Text, group: Text?, doors: List<Spot> }
+
+fn places(plan: Ship) -> List<Place> {
   spots = drawn_spots(plan)
+  names = Set.of(spots.filter_map(spot => plan.square(spot).destination)).keys().sorted()
+  names.map(name => Place {
+    name,
+    group: plan.group_of(name).map(group => Text(group)),
+    doors: spots.filter(spot => plan.square(spot).destination == name),
+  })
+}
+
+fn group_names(all: [Place]) -> List<Text> {
+  Set.of(all.filter_map(place => place.group)).keys().sorted()
+}
+
+// Every way to choose at most `limit` of the items, each in their order.
+fn selections<T: Copy + Owned>(items: [T], limit: Int) -> List<List<T>> {
+  var found: List<List<T>> = [[]]
+  for item in items {
+    found += found.filter(chosen => chosen.size < limit).map(chosen => chosen + [item])
+  }
+
+  found
+}
+
+// The line that a group may have at this spot, beside these names.
+fn allowed_line(
+  all: [Place],
+  spot: Spot,
+  candidates: [Candidate],
+  names: [Candidate],
+  group: Str,
+) -> SharedLine? {
+  var members = List<Candidate>(), are_on_their_decks = true
+  for place in all {
+    if place.group is not some(its_group) or its_group != group { continue }
+    if place.doors.has(spot) or names.any(line => line.name == place.name) { continue }
+
+    own = try candidates.first_where(line => line.name == place.name)
+    if place.doors.any(door => door.deck != own.move.to.deck) { are_on_their_decks = false }
+    members.push(own)
+  }
+
+  first = (try members.first()).move
+  if members.any(member => member.move.heading != first.heading) { return none }
+  if members.any(member => member.move != first) and not are_on_their_decks { return none }
+  SharedLine { group, members }
+}
+
+// Lists every allowed wording that fits, and then narrows them down a destination at a time.
+fn choose_wording(all: [Place], spot: Spot, ranked: [Candidate], line_count: Int) -> Wording {
+  var wordings = List<Wording>()
+  every_group = group_names(all)
+  for names in selections(ranked, line_count) {
+    allowed = every_group.filter_map(group => allowed_line(all, spot, ranked, names, group))
+    for groups in selections(allowed, line_count - names.size) {
+      wordings.push(Wording { names, groups })
+    }
+  }
+
+  for line in ranked {
+    is_needed = line.rank.0 < 0
+    if is_needed and wordings.any(wording => wording.tells(line.name)) {
+      wordings.retain(wording => wording.tells(line.name))
+    }
+  }
+
+  for line in ranked {
+    if wordings.any(wording => wording.has_name(line.name)) {
+      wordings.retain(wording => wording.has_name(line.name))
+    }
+  }
+
+  wordings.min_by(wording => wording.groups.size) else panic("a sign can be blank")
+}
+
+// The wording of every sign, by its spot and the side that it faces.
+pub fn sign_lines(plan: Ship) -> Map<(Spot, Side), Wording> {
+  (spots, all) = (drawn_spots(plan), places(plan))
   var lines = Map<(Spot, Side), List<Candidate>>()
   for spot in spots {
     for facing in plan.square(spot).signs.sides() { lines[(spot, facing)] = [] }
   }
 
-  for name in Set.of(spots.filter_map(spot => plan.square(spot).destination)) {
+  for name in all.map(place => place.name) {
     lengths = walk_lengths(plan, spots, name)
     visits = walks(plan, name).flat_map(walk => walk.visits)
     weight = walk_weight(plan.importance_of(name))
@@ -214,7 +304,7 @@ pub fn sign_lines(plan: Ship) -> Map<(Spot, Side), List<Candidate>> {
   Map.of(lines.entry_list(), entry => {
     (spot, facing) = entry.key
     line_count = plan.square(spot).signs.get(facing) else panic("it's hung")
-    (entry.key, copy entry.value.sorted_by(line => line.rank).first_items(line_count))
+    (entry.key, choose_wording(all, spot, entry.value.sorted_by(line => line.rank), line_count))
   })
 }
 
@@ -238,21 +328,43 @@ pub fn climb(plan: Ship, spot: Spot, move: Move) -> Text? {
   "{if move.to.deck > spot.deck { "up" } else { "down" }} to {plan.decks[move.to.deck].name}"
 }
 
-// What a sign with these lines says, in sorted order.
-pub fn sign_text(plan: Ship, spot: Spot, facing: Side, lines: [Candidate]) -> List<Text> {
-  texts = lines.map(line => {
-    text = "{turn(facing, line.move).0} {line.name}"
-    if climb(plan, spot, line.move) is some(stairs) { "{text} ({stairs})" } else { text }
-  })
-
-  texts.sorted()
+// A line for a destination or a group, whose readers make these moves.
+fn line_text(plan: Ship, spot: Spot, facing: Side, name: Str, readers: [Move]) -> Text {
+  text = "{turn(facing, readers[0]).0} {name}"
+  if readers.any(move => move != readers[0]) { return "{text} (by stairs)" }
+  if climb(plan, spot, readers[0]) is some(stairs) { "{text} ({stairs})" } else { text }
 }
 
-// The same on the screen, where each line that the sign holds has a row.
-pub fn board(plan: Ship, spot: Spot, facing: Side, lines: [Candidate]) -> List<Text> {
+// What a sign says, from top to bottom.
+pub fn sign_text(plan: Ship, spot: Spot, facing: Side, wording: Wording) -> List<Text> {
+  names = wording.names
+    .sorted_by(line => line.move.to.deck)
+    .map(line => line_text(plan, spot, facing, line.name, [line.move]))
+  groups = wording.groups.map(line => {
+    line_text(plan, spot, facing, line.group, line.members.map(member => member.move))
+  })
+
+  ["↑", "←", "→", "↓"].flat_map(arrow => (names + groups).filter(text => text.starts_with(arrow)))
+}
+
+// The same in sorted order, for the screen, where each line that the sign holds has a row.
+pub fn board(plan: Ship, spot: Spot, facing: Side, wording: Wording) -> List<Text> {
   line_count = plan.square(spot).signs.get(facing) else panic("it's hung")
-  spare_rows = List.filled(line_count - lines.size, Text("·"))
-  (sign_text(plan, spot, facing, lines) + spare_rows).sorted()
+  rows = sign_text(plan, spot, facing, wording)
+  (rows + List.filled(line_count - rows.size, Text("·"))).sorted()
+}
+
+// What the export says of each group.
+pub fn directory(plan: Ship) -> List<Text> {
+  all = places(plan)
+  group_names(all).map(group => {
+    rows = all.filter(place => place.group == group).map(place => {
+      decks = decks_of(plan, place.name).map(level => Text(plan.decks[level].name))
+      "  {place.name} ({decks.join(", ")})"
+    })
+
+    "Group {group}:\n{rows.join("\n")}"
+  })
 }
 
 pub table lapse_words(lapse: Lapse) -> Str {

@@ -1,7 +1,7 @@
 import ./deck { Start }
 import ./model
 import ./sample { draw }
-import ./sketch { at, crossroads, maze }
+import ./sketch { at, crossroads, each_maze }
 
 // The destinations on the sign at (0, 0) that faces aft.
 fn listed(plan: Ship) -> List<Text> {
@@ -69,11 +69,11 @@ test "a walk counts as 3 if its destination is busy, and as 10 if it's vital" {
 }
 
 test "every sign has the model's lines, which point the model's way" (seed: u64) {
-  plan = maze(seed)
+  plan = each_maze(seed)
   signage = Signage.new(plan)
   expected = model.sign_lines(plan)
   expect signage.signs.size == expected.size
-  for (spot, facing), candidates in expected {
+  for (spot, facing), wording in expected {
     node = signage.chart.walkways.find(spot) else panic("it's drawn")
     written = signage.signs.get((node, facing)) else panic("a sign wasn't written")
     found = written.names.map(line => {
@@ -81,6 +81,11 @@ test "every sign has the model's lines, which point the model's way" (seed: u64)
       (name, model.follow(plan, spot, (-facing.dx, -facing.dy), line.arrow, line.stairs_to))
     })
 
-    expect found == candidates.map(line => (line.name, line.move))
+    expect found == wording.names.map(line => (line.name, line.move))
+    expect written.group_lines.map(line => Text(signage.chart.groups[line.group].name))
+      == wording.groups.map(line => line.group)
+    for member in wording.groups.flat_map(line => line.members) {
+      expect model.told_move(plan, signage, written, member.name) == member.move
+    }
   }
 }

@@ -192,3 +192,27 @@ pub fn maze(seed: u64) -> Ship {
 
   plan
 }
+
+// A maze with more destinations, most of which are in groups.
+pub fn grouped_maze(seed: u64) -> Ship {
+  var plan = maze(seed), rng = random.new(~seed)
+  spots = drawn_spots(plan)
+  for name in ["cafe", "deli", "pool", "shop"] {
+    plan.apply(:set_destination(spots[rng.below(spots.size)], Name(name)))
+  }
+
+  group_count = 1 + rng.below(3)
+  for spot in spots {
+    name = plan.square(spot).destination else continue
+    if rng.below(8) > 0 {
+      plan.apply(:set_group(name, Name("G{rng.below(group_count)}")))
+    }
+  }
+
+  plan
+}
+
+// A test that calls this runs on both kinds of maze.
+pub fn each_maze(seed: u64) -> Ship {
+  if each(false, true) { grouped_maze(seed) } else { maze(seed) }
+}

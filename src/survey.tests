@@ -2,7 +2,7 @@ import ./model { moves, told_move, walk_lengths }
 import ./sign
 import ./deck { Start }
 import ./sample { draw }
-import ./sketch { Doodle, at, crossroads, maze, signed_ship }
+import ./sketch { Doodle, at, crossroads, each_maze, grouped_maze, signed_ship }
 
 test "a junction is marked until a sign there has every destination" {
   var plan = crossroads()
@@ -165,7 +165,7 @@ test "a sign's needs are those of the strangers who really come to it" (
 }
 
 test "every guess is marked, with its reason and its walks, and nothing else is" (seed: u64) {
-  plan = maze(seed)
+  plan = each_maze(seed)
   found = Survey.new(plan)
   chart = found.signage.chart
   var expected = Map<(Spot, Side), Gap>(), journeys = List<Journey>()
@@ -195,6 +195,34 @@ test "every guess is marked, with its reason and its walks, and nothing else is"
 
   junctions = Set.of(expected.keys().map(key => key.0)).size
   expect found.summary().contains("guessing at {junctions} junction") == (junctions > 0)
+}
+
+test "groups change no route, and add no guess" (seed: u64) {
+  plan = grouped_maze(seed)
+  var plain = copy plan
+  signs = Signage.new(plan)
+  for place in signs.chart.destinations { plain.apply(:set_group(place.name, none)) }
+  plain_signs = Signage.new(plain)
+  var guessed_at = Set<(Size, Side)>()
+  for destination in 0..signs.chart.destinations.size {
+    for origin in signs.chart.origins {
+      steps = stranger.walk(signs, origin, destination)
+      plain_steps = stranger.walk(plain_signs, origin, destination)
+      expect steps.map(step => step.way) == plain_steps.map(step => step.way)
+      for index, step in plain_steps {
+        if step.cue is :guess(_) {
+          guessed_at.add((step.stance.node, step.stance.looking.opposite()))
+        } else {
+          expect steps[index].cue is not :guess(_)
+        }
+      }
+    }
+  }
+
+  // A sign that left nobody guessing reads as before.
+  for place, written in plain_signs.signs {
+    if not guessed_at.has(place) { expect signs.signs[place] == written }
+  }
 }
 
 fn model_outcome(walk: model.Walk, guess_count: Size) -> Outcome {

@@ -3,7 +3,7 @@ import ./model { side_words }
 import ./sample { draw }
 import ./screen { Desk, paragraphs, screen_after }
 import ./ship { Ship }
-import ./sketch { at, crossroads, empty_ship, maze }
+import ./sketch { at, crossroads, each_maze, empty_ship }
 
 test "each turn is told in the stranger's own left and right" {
   (downs, words) = each((0, "left"), (1, "ahead"), (2, "right"))
@@ -31,7 +31,7 @@ test "a watched walk tells each of the model's steps, and shows only the sign th
   seed: u64,
   choice: u8,
 ) {
-  plan = maze(seed)
+  plan = each_maze(seed)
   lines = model.sign_lines(plan)
   var desk = Desk.new(plan)
   found = desk.state.draft.survey
@@ -46,7 +46,7 @@ test "a watched walk tells each of the model's steps, and shows only the sign th
     expect desk.state.cursor == visit.spot
     seen = lines.get((visit.spot, visit.from))
     left = walk.visits[taken..].sum(later => later.move.length).with_noun("square", "squares")
-    is_told = seen is some(listed) and listed.any(line => line.name == name)
+    is_told = seen is some(listed) and listed.tells(name)
     expect paragraphs(panel)[..3] == [
       "Cabin to {name}",
       "Looking {side_words(visit.from.opposite())}, with {left} to go.",

@@ -1,6 +1,6 @@
 import ./model
 import ./sample { draw, ferry }
-import ./sketch { at, crossroads, maze, stairwell, tee }
+import ./sketch { at, crossroads, each_maze, grouped_maze, stairwell, tee }
 
 test "the schedule says where each sign hangs, and what's on it" {
   var plan = crossroads()
@@ -77,16 +77,27 @@ test "the schedule has each line of each sign once" {
   expect printed == found.signage.signs.values().sum(written => written.names.size)
 }
 
-test "the schedule has the model's wording for every sign" (seed: u64) {
-  plan = maze(seed)
+test "the schedule has the model's wording for every sign, and then its directory" (seed: u64) {
+  plan = each_maze(seed)
   expected = model.sign_lines(plan)
   entries = schedule(plan, Survey.new(plan)).split_text("\n\n").map(entry => Text(entry))
-  expect entries.size == 1 + expected.size
+  expect entries[1 + expected.size..].map(entry => Text(entry.trim_end())) == model.directory(plan)
   for (spot, facing), lines in expected {
     place = "{plan.decks[spot.deck].name}, square {spot.point.x},{spot.point.y}"
     heading = "{place}, facing {model.side_words(facing)},"
     entry = entries.first_where(entry => entry.starts_with(heading)) else panic("no {heading}")
     printed = entry.lines()[1..].map(line => Text(line.trim()))
-    expect printed.sorted() == model.sign_text(plan, spot, facing, lines)
+    expect printed == model.sign_text(plan, spot, facing, lines)
+  }
+}
+
+test "the grouped mazes have every kind of group's line" {
+  texts = List.filled_by(20, seed => {
+    plan = grouped_maze(u64(seed))
+    schedule(plan, Survey.new(plan))
+  })
+
+  for line in ["← G1\n", "G0 (by stairs)", "G0 (up to", "G0 (down to"] {
+    expect texts.any(text => text.contains(line))
   }
 }
