@@ -292,10 +292,10 @@ pub fn App.go_to_next_gap(edit self) {
   current = gaps.find_where(gap => gap.spot == @cursor and gap.from == @side)
   index = if current is some(last) { (last + 1) % gaps.size } else { 0 }
   (@cursor, @side) = (gaps[index].spot, gaps[index].from)
-  remedy = if gaps[index].lapse is :sign_is_full {
-    "A digit sets how many lines the sign holds."
-  } else {
-    "s and then Enter hangs a sign facing {@side.toward}."
+  remedy = match @square().signs.get(@side) {
+    none => "s and then Enter hangs a sign facing {@side.toward}."
+    some(9) => "g on a destination puts it in a group, which takes one line."
+    some(_) => "A digit sets how many lines the sign holds. g groups destinations."
   }
 
   @notice = "Gap {index + 1} of {gaps.size}. {remedy}"

@@ -73,6 +73,14 @@ test "a sign isn't cut short to make room for the list of what it leaves off" {
   expect screen_after(crowded_crossroads(60), "ns\r9").contains("→ Spa")
 }
 
+test "at a full sign, n suggests a group, and a digit unless it has nine lines" {
+  digit = each(1..=9)
+  notice = screen.after(crowded_crossroads(9), "ns\r{digit}n").0.notice
+  expect notice.contains(". g ") and notice.contains("group")
+  expect notice.contains("A digit") == (digit < 9)
+  expect not screen.after(crowded_crossroads(9), "n").0.notice.contains("group")
+}
+
 type RoomCount = Int where 0 <= it <= 40
 
 test "the chosen sign is shown whole on a small terminal, however many gaps it's with" (

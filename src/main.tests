@@ -3,7 +3,7 @@ import extra/tui
 import server/scenarios {
   HostProcess, main_host, becomes_true, read_file, run_command, start_command, write_file,
 }
-import ./sketch { maze }
+import ./sketch { maze, tee }
 
 fn screen(process: HostProcess) -> Text {
   var pane = tui.Pane.new(80, 24, 0)
@@ -110,6 +110,38 @@ test "an undo, a redo, and a change in place of an undone one are each saved" wi
       process.type_text(keys)
       expect becomes_true(1s, () => deck_names("ship.json").last() == top_deck)
     }
+  })
+}
+
+test "groups are edited, undone, saved and printed" with scenarios {
+  scenarios.run(main, autostart: false, () => {
+    write_file("tee.json", tee(2).to_json())
+    process = start("tee.json")
+    press(process, "llkkg\x15food\r", "● Cafe, in Food")
+    press(process, "kd\x15Diner\r", "● Diner, in Food")
+    press(process, "jg\x15\r", "5 of 6 walks guided")
+    press(process, "jj", "← Food")
+    expect screen(process).contains("→ Sport")
+    press(process, "u", "6 of 6 walks guided")
+    process.type_text("q")
+    expect process.wait_for_exit(10s) == 0
+
+    press(start("tee.json"), "", "6 of 6 walks guided")
+    expect run_command("tee.json --print").stdout.ends_with("""
+        ← Food
+        → Sport
+
+      Group Food:
+        Bar (Main)
+        Cafe (Main)
+        Diner (Main)
+
+      Group Sport:
+        Gym (Main)
+        Pool (Main)
+        Spa (Main)
+
+      """)
   })
 }
 

@@ -335,14 +335,26 @@ fn line_text(plan: Ship, spot: Spot, facing: Side, name: Str, readers: [Move]) -
   if climb(plan, spot, readers[0]) is some(stairs) { "{text} ({stairs})" } else { text }
 }
 
+fn SharedLine.text(self, plan: Ship, spot: Spot, facing: Side) -> Text {
+  line_text(plan, spot, facing, @group, @members.map(member => member.move))
+}
+
+// The line that someone follows to this destination, if the sign has one.
+pub fn followed_line(plan: Ship, visit: Visit, wording: Wording, name: Str) -> Text? {
+  if wording.has_name(name) {
+    return line_text(plan, visit.spot, visit.from, name, [visit.move])
+  }
+
+  line = try wording.groups.first_where(line => line.members.any(member => member.name == name))
+  line.text(plan, visit.spot, visit.from)
+}
+
 // What a sign says, from top to bottom.
 pub fn sign_text(plan: Ship, spot: Spot, facing: Side, wording: Wording) -> List<Text> {
   names = wording.names
     .sorted_by(line => line.move.to.deck)
     .map(line => line_text(plan, spot, facing, line.name, [line.move]))
-  groups = wording.groups.map(line => {
-    line_text(plan, spot, facing, line.group, line.members.map(member => member.move))
-  })
+  groups = wording.groups.map(line => line.text(plan, spot, facing))
 
   ["↑", "←", "→", "↓"].flat_map(arrow => (names + groups).filter(text => text.starts_with(arrow)))
 }

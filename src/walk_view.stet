@@ -52,7 +52,11 @@ pub fn story(state: App, tour: Tour) {
   left = tour.steps[tour.taken..].sum(each_step => each_step.way.length)
   ui.text("Looking {step.stance.looking.toward}, with {left.with_noun("square", "squares")} to go.")
   match step.cue {
-    :sign(_) => ui.text("The sign says to go {course(state, step)}.")
+    :sign(line) => {
+      words =
+        wording.line_text(state.draft.plan.value, state.draft.survey.value, step.stance.node, line)
+      ui.text("The sign says to go {course(state, step)}. They follow \"{words}\".")
+    }
     :only_way => ui.text("The only way on is {course(state, step)}.")
     :guess(lapse) => ui.text(
       "They have to guess, as {lapse.message}. They ought to go {course(state, step)}.",

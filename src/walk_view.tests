@@ -1,14 +1,21 @@
-import ./deck { Start }
+import ./deck { LineCount, Start }
 import ./model { side_words }
 import ./sample { draw }
 import ./screen { Desk, paragraphs, screen_after }
 import ./ship { Ship }
-import ./sketch { at, crossroads, each_maze, empty_ship }
+import ./sketch { at, crossroads, each_maze, empty_ship, tee }
 
 test "each turn is told in the stranger's own left and right" {
   (downs, words) = each((0, "left"), (1, "ahead"), (2, "right"))
   choose = "\x1b[B".repeat(downs)
   expect screen_after(crossroads(), "nshw{choose}\r ").contains("The sign says to go {words}.")
+}
+
+test "a watched walk shows the line that was followed" {
+  (line_count, downs, line) = each((2, 1, "← Food"), (3, 1, "← Food"), (3, 0, "← Bar"))
+  var desk = Desk.new(tee(LineCount(line_count)))
+  expect paragraphs(desk.press("w{"\x1b[B".repeat(downs)}\r "))[2]
+    == "The sign says to go left. They follow \"{line}\"."
 }
 
 test "a stranger who sets out facing a wall is told to go back" {
@@ -46,11 +53,16 @@ test "a watched walk tells each of the model's steps, and shows only the sign th
     expect desk.state.cursor == visit.spot
     seen = lines.get((visit.spot, visit.from))
     left = walk.visits[taken..].sum(later => later.move.length).with_noun("square", "squares")
-    is_told = seen is some(listed) and listed.tells(name)
+    followed = if seen is some(listed) {
+      model.followed_line(plan, visit, listed, name)
+    } else {
+      none
+    }
+
     expect paragraphs(panel)[..3] == [
       "Cabin to {name}",
       "Looking {side_words(visit.from.opposite())}, with {left} to go.",
-      advice(plan, visit, is_told),
+      advice(plan, visit, followed),
     ]
 
     rows = seen.map(listed => model.board(plan, visit.spot, visit.from, listed)) else []
@@ -61,10 +73,13 @@ test "a watched walk tells each of the model's steps, and shows only the sign th
   expect panel.has("They've arrived.") == not walk.visits.is_empty()
 }
 
-fn advice(plan: Ship, visit: model.Visit, is_told: Bool) -> Text {
+fn advice(plan: Ship, visit: model.Visit, followed: Text?) -> Text {
   var course = Text(model.turn(visit.from, visit.move).1)
   if model.climb(plan, visit.spot, visit.move) is some(stairs) { course.add(", and {stairs}") }
-  if is_told { return "The sign says to go {course}." }
+  if followed is some(line) {
+    return "The sign says to go {course}. They follow \"{line}\"."
+  }
+
   if not visit.has_choice { return "The only way on is {course}." }
 
   reason = model.lapse_words(model.lapse(plan, visit.spot, visit.from))
