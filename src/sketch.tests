@@ -212,7 +212,41 @@ pub fn grouped_maze(seed: u64) -> Ship {
   plan
 }
 
-// A test that calls this runs on both kinds of maze.
+// Three short decks with stairs at both ends, and ten destinations that compete for the signs
+// there. Few of a maze's signs have a group to send up or down.
+pub fn tower(seed: u64) -> Ship {
+  var plan = empty_ship(["A", "B", "C"]), rng = random.new(seed)
+  for level in 0..3 { draw(edit plan, at(0, 0, level), "ffff") }
+  for level in 0..2 {
+    plan.apply(:draw_stairs(at(0, 0, level), :aft, :up))
+    if rng.below(2) == 0 { plan.apply(:draw_stairs(at(4, 0, level), :fore, :up)) }
+  }
+
+  spots = drawn_spots(plan)
+  group_count = 1 + rng.below(3)
+  for _ in 0..14 {
+    name = Name("room {rng.below(10)}")
+    plan.apply(:set_destination(spots[rng.below(spots.size)], name))
+    plan.apply(:set_importance(name, Importance.all[rng.below(3)]))
+    if rng.below(4) > 0 {
+      plan.apply(:set_group(name, Name("G{rng.below(group_count)}")))
+    }
+  }
+
+  for spot in spots.filter(spot => spot.point.x % 4 == 0) {
+    plan.apply(:set_sign(spot, if spot.point.x == 0 { :fore } else { :aft }, 1 + rng.below(6)))
+    plan.apply(:set_start(spot, Start { name: "Cabin", looking: Side.all[2 * rng.below(2)] }))
+  }
+
+  if rng.below(4) == 0 { plan.apply(:wall_off(spots[rng.below(spots.size)], :fore)) }
+  plan
+}
+
+// A test that calls this runs on each of them.
 pub fn each_maze(seed: u64) -> Ship {
-  if each(false, true) { grouped_maze(seed) } else { maze(seed) }
+  match each("plain", "grouped", "tower") {
+    "plain" => maze(seed)
+    "grouped" => grouped_maze(seed)
+    else => tower(seed)
+  }
 }

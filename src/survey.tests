@@ -2,7 +2,7 @@ import ./model { moves, told_move, walk_lengths }
 import ./sign
 import ./deck { Start }
 import ./sample { draw }
-import ./sketch { Doodle, at, crossroads, each_maze, grouped_maze, signed_ship }
+import ./sketch { Doodle, at, crossroads, each_maze, signed_ship }
 
 test "a junction is marked until a sign there has every destination" {
   var plan = crossroads()
@@ -198,7 +198,7 @@ test "every guess is marked, with its reason and its walks, and nothing else is"
 }
 
 test "groups change no route, and add no guess" (seed: u64) {
-  plan = grouped_maze(seed)
+  plan = each_maze(seed)
   var plain = copy plan
   signs = Signage.new(plan)
   for place in signs.chart.destinations { plain.apply(:set_group(place.name, none)) }

@@ -1,6 +1,6 @@
 import ./model
 import ./sample { draw, ferry }
-import ./sketch { at, crossroads, each_maze, grouped_maze, stairwell, tee }
+import ./sketch { at, crossroads, each_maze, grouped_maze, stairwell, tee, tower }
 
 test "the schedule says where each sign hangs, and what's on it" {
   var plan = crossroads()
@@ -91,13 +91,12 @@ test "the schedule has the model's wording for every sign, and then its director
   }
 }
 
-test "the grouped mazes have every kind of group's line" {
-  texts = List.filled_by(20, seed => {
-    plan = grouped_maze(u64(seed))
-    schedule(plan, Survey.new(plan))
-  })
+test "the generated ships have every kind of group's line" {
+  plans = List.filled_by(20, seed => grouped_maze(u64(seed)))
+    + List.filled_by(20, seed => tower(u64(seed)))
+  texts = plans.map(plan => schedule(plan, Survey.new(plan)))
 
   for line in ["← G1\n", "G0 (by stairs)", "G0 (up to", "G0 (down to"] {
-    expect texts.any(text => text.contains(line))
+    expect texts.sum(text => text.count(line)) >= 5
   }
 }
