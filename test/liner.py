@@ -1,6 +1,7 @@
 #!/usr/bin/env python3
 """Runs the built program on a ship the size of the largest liners, and checks its exported
-wording against a search of this script's own. Then it times an edit on a terminal."""
+wording against a search of this script's own. Then it times an edit on a terminal. It does both
+without groups, and then with them."""
 import fcntl, heapq, json, os, pty, random, re, select, struct, subprocess, termios, time
 
 PROGRAM = os.environ["PROGRAM"]
@@ -69,11 +70,24 @@ def distances(ways, door):
     return found
 
 
-def check_wording(squares, wording):
+def zones(squares):
+    """Returns each destination's group, which goes by its third of the ship and its decks."""
+    return {square["destination"]: f"Zone {x * 3 // (LENGTH + 1)}{deck * 3 // DECKS}"
+            for (deck, x, _), square in squares.items() if "destination" in square}
+
+
+def check_wording(squares, groups, wording):
+    """Returns how many groups' lines there are."""
     ways = {spot: moves(squares, spot) for spot in squares}
-    remaining = {square["destination"]: distances(ways, spot)
-                 for spot, square in squares.items() if "destination" in square}
-    signs = wording.split("\n\n")[1:]
+    doors = {square["destination"]: spot
+             for spot, square in squares.items() if "destination" in square}
+    remaining = {room: distances(ways, door) for room, door in doors.items()}
+    signs, *directory = wording.split("\nGroup ")
+    assert directory == [
+        f"{group}:\n" + "".join(f"  {room} (D{doors[room][0]})\n"
+                                for room in sorted(groups) if groups[room] == group)
+        for group in sorted(set(groups.values()))]
+    signs = signs.split("\n\n")[1:]
     assert len(signs) == sum(len(square.get("signs", {})) for square in squares.values())
     for sign in signs:
         heading, *lines = sign.splitlines()
@@ -82,12 +96,21 @@ def check_wording(squares, wording):
         assert len(lines) == squares[spot]["signs"][FACING[facing]], sign
         dx, dy = STEPS[FACING[facing]]
         turns = {"↑": (-dx, -dy), "↓": (dx, dy), "←": (-dy, dx), "→": (dy, -dx)}
+        named = re.findall(r"Room \d+", sign)
         for line in lines:
-            arrow, room, climb, level = re.fullmatch(
-                r"  (.) (Room \d+)(?: \((up|down) to D(\d+)\))?", line).groups()
-            to, length = ways[spot][turns[arrow], int(level) if level else None]
-            assert remaining[room][to] + length == remaining[room][spot], sign
-            assert climb == (None if to[0] == spot[0] else "up" if to[0] > spot[0] else "down")
+            arrow, name, climb, level, by_stairs = re.fullmatch(
+                r"  (.) (\w+ \d+)(?: \((up|down) to D(\d+)\)|( \(by stairs\)))?", line).groups()
+            rooms = [name] if name in doors else [
+                room for room in groups
+                if groups[room] == name and room not in named and doors[room] != spot]
+            assert rooms, sign
+            for room in rooms:
+                landing = doors[room][0] if by_stairs else int(level) if level else None
+                to, length = ways[spot][turns[arrow], landing]
+                assert remaining[room][to] + length == remaining[room][spot], sign
+                assert by_stairs or climb == (
+                    None if to[0] == spot[0] else "up" if to[0] > spot[0] else "down")
+    return sum(sign.count("Zone") for sign in signs)
 
 
 def wait_for(terminal, text):
@@ -122,8 +145,14 @@ squares = build_liner()
 decks = [{"name": f"D{deck}",
           "squares": {f"{x},{y}": square for (on, x, y), square in squares.items() if on == deck}}
          for deck in range(DECKS)]
-with open("liner.json", "w") as plan:
-    json.dump({"decks": decks}, plan)
+guided = []
+for groups in [{}, zones(squares)]:
+    with open("liner.json", "w") as plan:
+        json.dump({"decks": decks, "groups": {room.lower(): groups[room] for room in groups}}, plan)
 
-check_wording(squares, subprocess.check_output([PROGRAM, "liner.json", "--print"], encoding="utf-8"))
-time_an_edit()
+    wording = subprocess.check_output([PROGRAM, "liner.json", "--print"], encoding="utf-8")
+    assert (check_wording(squares, groups, wording) > 0) == bool(groups)
+    guided.append(int(re.search(r"(\d+) of [\d,]+ walks guided", wording).group(1)))
+    print(f"with {len(groups)} destinations in groups, {guided[-1]} walks are guided")
+    time_an_edit()
+assert guided[0] < guided[1]
