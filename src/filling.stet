@@ -18,7 +18,8 @@ fn Wording.size(self) -> Int {
 }
 
 fn Wording.meets(self, demand: Demand, line: NameLine) -> Bool {
-  (demand is :tell and @group_line is not none) or @names.has(line)
+  (demand is :tell and @group_line is not none)
+    or @names.any(named => named.destination == line.destination)
 }
 
 // The wordings that meet every demand that's been granted. `size` is that of the shortest.

@@ -20,13 +20,14 @@ pub data GroupLine { group: Size, arrow: Arrow, landing: Landing? }
 
 pub type Line = name(NameLine) | group(GroupLine)
 
-// `left_off` has the names that there's no room for. It and `names` begin with the most needed.
+// `ranked` has the line that each destination would have by name, whether or not there's room for
+// it. It and `names` begin with the most needed.
 pub data Sign {
   node: Size,
   facing: Side,
   names: List<NameLine>,
   group_lines: List<GroupLine>,
-  left_off: List<NameLine>,
+  ranked: List<NameLine>,
 }
 
 pub fn Sign.lines(self) -> List<Line> {
@@ -138,7 +139,7 @@ pub spec fn Sign.tells(self, chart: Chart, destination: Size) -> Bool {
 pub spec fn is_well_filled(chart: Chart, written: Sign, line_count: LineCount) -> Bool {
   is_complete = every index, destination in chart.destinations {
     if destination.is_beyond(written.node) and not written.has_name(index) {
-      written.size() == line_count and written.left_off.any(line => line.destination == index)
+      written.size() == line_count and written.ranked.any(line => line.destination == index)
     }
   }
 
@@ -172,7 +173,7 @@ pub fn Sign.write(
   claim misleads_nobody(chart, result)
   claim is_well_filled(chart, result, line_count)
   claim every line in result.names { has_its_need(line, needs) }
-  claim every line in result.left_off { has_its_need(line, needs) }
+  claim every line in result.ranked { has_its_need(line, needs) }
 
   // A destination that can be reached goes untold only if each line is for one that's needed at
   // least as much. The lines of a group that has a line count together.
@@ -198,7 +199,7 @@ pub fn Sign.write(
     facing,
     names: names.sorted_by(line => rank(chart, node, line)),
     group_lines,
-    left_off: ranked.filter(line => not names.has(line)),
+    ranked,
   }
 }
 

@@ -156,7 +156,7 @@ test "a sign's needs are those of the strangers who really come to it" (
         moves(plan, spot).count(move => step.stance.is_setting_out or move.heading != behind) > 1
       })
 
-      line = (written.names + written.left_off).first_where(line => line.destination == destination)
+      line = written.ranked.first_where(line => line.destination == destination)
       weight = plan.importance_of(place.name).weight
       expect (line?.need else sign.Need {})
         == sign.Need { choosing: choosers * weight, passing: readers.size * weight }
