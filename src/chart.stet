@@ -43,6 +43,11 @@ pub type Chart {
   claim every destination in @destinations {
     are_exact(@walkways.nodes, destination.doors, destination.remaining)
   }
+  claim every index, destination in @destinations {
+    if destination.group is some(group) {
+      @groups.get(group) is some(its_own) and its_own.members.has(index)
+    }
+  }
 
 // Whether the chart has the plan's squares and starting points, and no way that isn't drawn.
 pub spec fn is_chart_of(chart: Chart, plan: Ship) -> Bool {

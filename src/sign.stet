@@ -143,12 +143,28 @@ pub spec fn is_well_filled(chart: Chart, written: Sign, line_count: LineCount) -
     }
   }
 
-  is_complete and has_no_repeats(written.names) and every line in written.group_lines {
-    written.group_lines.count(other => other.group == line.group) == 1
+  is_complete and has_no_repeats(written.names) and has_one_line_a_group(written.group_lines)
+}
+
+// Without groups, a sign has the first of its ranked lines, as many as it holds. This is whether it
+// still tells each of those that some walk has to choose for.
+pub spec fn loses_nothing_to_groups(chart: Chart, written: Sign, line_count: LineCount) -> Bool {
+  is_by_need(written.ranked) and every place, line in written.ranked {
+    if place < line_count and line.need.choosing > 0 { written.tells(chart, line.destination) }
   }
 }
 
-spec fn has_no_repeats(lines: [NameLine]) -> Bool {
+pub spec fn has_one_line_a_group(lines: [GroupLine]) -> Bool {
+  every line in lines { lines.count(other => other.group == line.group) == 1 }
+}
+
+pub spec fn is_by_need(lines: [NameLine]) -> Bool {
+  every later in 0..lines.size {
+    every earlier in 0..later { lines[earlier].need.choosing >= lines[later].need.choosing }
+  }
+}
+
+pub spec fn has_no_repeats(lines: [NameLine]) -> Bool {
   every line in lines {
     lines.count(other => other.destination == line.destination) == 1
   }
@@ -156,6 +172,25 @@ spec fn has_no_repeats(lines: [NameLine]) -> Bool {
 
 spec fn has_its_need(line: NameLine, needs: [Need]) -> Bool {
   needs.get(line.destination) == line.need
+}
+
+// Whether a destination that can be reached goes untold only if each line is for one that's needed
+// at least as much. The lines of a group that has a line count together.
+spec fn goes_by_need(chart: Chart, written: Sign, needs: [Need]) -> Bool {
+  every index, destination in chart.destinations {
+    if destination.is_beyond(written.node) and not written.tells(chart, index) {
+      need = needs.get(index)?.choosing else 0
+      are_names_needed = every line in written.names {
+        line.need.choosing >= need or written.has_line_for_group_of(chart, line.destination)
+      }
+
+      are_names_needed and every line in written.group_lines {
+        any other, member in chart.destinations {
+          member.group == line.group and (needs.get(other)?.choosing else 0) >= need
+        }
+      }
+    }
+  }
 }
 
 // `needs` has an entry for each of the chart's destinations.
@@ -172,34 +207,62 @@ pub fn Sign.write(
   claim result.size() <= line_count
   claim misleads_nobody(chart, result)
   claim is_well_filled(chart, result, line_count)
+  claim loses_nothing_to_groups(chart, result, line_count)
   claim every line in result.names { has_its_need(line, needs) }
   claim every line in result.ranked { has_its_need(line, needs) }
-
-  // A destination that can be reached goes untold only if each line is for one that's needed at
-  // least as much. The lines of a group that has a line count together.
-  claim every index, destination in chart.destinations {
-    if destination.is_beyond(node) and not result.tells(chart, index) {
-      (every line in result.names {
-        needs[line.destination].choosing >= needs[index].choosing
-          or result.has_line_for_group_of(chart, line.destination)
-      })
-        and every line in result.group_lines {
-          any other, member in chart.destinations {
-            member.group == line.group and needs[other].choosing >= needs[index].choosing
-          }
-        }
-    }
-  }
+  claim goes_by_need(chart, result, needs)
 
   var ranked = possible_lines(chart, node, facing, needs)
   ranked.sort_by(line => rank(chart, node, line))
   (names, group_lines) = filling.fill(chart, node, ranked, line_count)
-  Sign {
+  written = Sign {
     node,
     facing,
     names: names.sorted_by(line => rank(chart, node, line)),
     group_lines,
     ranked,
+  }
+
+  proof filling_goes_by_need(chart, written, line_count, needs)
+  written
+}
+
+proof fn filling_goes_by_need(chart: Chart, written: Sign, line_count: LineCount, needs: [Need]) {
+  require filling.is_filled(
+    chart, written.node, written.ranked, line_count, written.names, written.group_lines,
+  )
+  require needs.size == chart.destinations.size
+  require every line in written.ranked { has_its_need(line, needs) }
+  require every index, destination in chart.destinations {
+    if destination.is_beyond(written.node) { written.ranked.any(line => line.destination == index) }
+  }
+
+  claim goes_by_need(chart, written, needs)
+
+  prove every line in written.ranked {
+    written.has_name(line.destination) == filling.has_name(written.names, line)
+  }
+
+  prove every line in written.ranked {
+    written.has_line_for_group_of(chart, line.destination)
+      == filling.has_group(chart, written.group_lines, line)
+  }
+
+  prove every dropped in written.ranked {
+    if not written.tells(chart, dropped.destination) {
+      every line in written.names {
+        line.need.choosing >= dropped.need.choosing
+          or written.has_line_for_group_of(chart, line.destination)
+      }
+    }
+  }
+
+  prove every dropped in written.ranked {
+    if not written.tells(chart, dropped.destination) {
+      every line in written.group_lines {
+        filling.has_need(chart, written.ranked, line.group, dropped.need.choosing)
+      }
+    }
   }
 }
 

@@ -2,7 +2,7 @@
 import ./chart { Chart, Origin, Stance, choice_count, is_chart_of }
 import ./compass { Side }
 import ./ship { Ship }
-import ./sign { Need, Sign, is_well_filled, misleads_nobody }
+import ./sign { Need, Sign, is_well_filled, loses_nothing_to_groups, misleads_nobody }
 
 // The signs are by their node and the side that they face, and in that order. The screen, the
 // stranger and the export all take their wording from here.
@@ -23,6 +23,7 @@ pub spec fn is_sound(chart: Chart, node: Size, facing: Side, written: Sign) -> B
     and chart.walkways.nodes[node].square.signs.get(facing) is some(line_count)
     and written.size() <= line_count
     and is_well_filled(chart, written, line_count)
+    and loses_nothing_to_groups(chart, written, line_count)
     and misleads_nobody(chart, written)
 }
 
