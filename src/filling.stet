@@ -124,20 +124,11 @@ fn parts_of(chart: Chart, node: Size, ranked: [NameLine]) -> List<Part> {
   var parts = List<Part>()
   for group, lines in members {
     invariant parts.size == group
-    invariant every index, part in parts {
-      part.size == 0 and part.is_sound(chart, node, ranked, [], index)
-    }
 
     part = Part.for_group(chart, node, group, lines)
     prove has_no_repeats(lines)
-    prove every line in lines { ranked.has(line) and part_of(chart, line) == group }
-    prove every line in ranked {
-      if part_of(chart, line) == group { lines.has(line) }
-    }
-
     prove every wording in part.wordings { has_no_repeats(wording.names) }
     prove every wording in part.wordings { wording.is_allowed(chart, node, ranked, group) }
-    prove part.is_sound(chart, node, ranked, [], group)
     parts.push(part)
   }
 

@@ -35,15 +35,15 @@ pub spec fn is_filled(
     }
 }
 
-pub spec fn has_name(names: [NameLine], line: NameLine) -> Bool {
+spec fn has_name(names: [NameLine], line: NameLine) -> Bool {
   names.any(named => named.destination == line.destination)
 }
 
-pub spec fn has_group(chart: Chart, group_lines: [GroupLine], line: NameLine) -> Bool {
+spec fn has_group(chart: Chart, group_lines: [GroupLine], line: NameLine) -> Bool {
   group_lines.any(shared => shared.group == part_of(chart, line))
 }
 
-pub spec fn has_need(chart: Chart, ranked: [NameLine], part: Int, need: Int) -> Bool {
+spec fn has_need(chart: Chart, ranked: [NameLine], part: Int, need: Int) -> Bool {
   ranked.any(line => part_of(chart, line) == part and line.need.choosing >= need)
 }
 

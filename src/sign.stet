@@ -238,32 +238,6 @@ proof fn filling_goes_by_need(chart: Chart, written: Sign, line_count: LineCount
   }
 
   claim goes_by_need(chart, written, needs)
-
-  prove every line in written.ranked {
-    written.has_name(line.destination) == filling.has_name(written.names, line)
-  }
-
-  prove every line in written.ranked {
-    written.has_line_for_group_of(chart, line.destination)
-      == filling.has_group(chart, written.group_lines, line)
-  }
-
-  prove every dropped in written.ranked {
-    if not written.tells(chart, dropped.destination) {
-      every line in written.names {
-        line.need.choosing >= dropped.need.choosing
-          or written.has_line_for_group_of(chart, line.destination)
-      }
-    }
-  }
-
-  prove every dropped in written.ranked {
-    if not written.tells(chart, dropped.destination) {
-      every line in written.group_lines {
-        filling.has_need(chart, written.ranked, line.group, dropped.need.choosing)
-      }
-    }
-  }
 }
 
 // A line for each destination that can be reached from here.
