@@ -36,8 +36,19 @@ fn outcome_label(journey: Journey) {
   }
 }
 
-// What the stranger sees and does, where they stand now.
+// The rows that a story takes apart from its sign, with long names and a line to quote.
+const story_rows = 14
+
+// What the stranger sees and does, where they stand now. If the panel is too short for that and the
+// sign, the paragraphs close up.
 pub fn story(state: App, tour: Tour) {
+  sign_rows = state.square().signs.get(state.side) else 0
+  ui.with_size((_, rows) => {
+    ui.column(gap: if rows < story_rows + sign_rows { 0 } else { 1 }, () => tell_step(state, tour))
+  })
+}
+
+fn tell_step(state: App, tour: Tour) {
   signs = state.draft.survey.signage
   goal = signs.chart.destinations[tour.journey.destination]
   ui.text("{signs.chart.origins[tour.journey.origin].name} to {goal.name}", style: Style {
@@ -55,7 +66,7 @@ pub fn story(state: App, tour: Tour) {
     :sign(line) => {
       words =
         wording.line_text(state.draft.plan.value, state.draft.survey.value, step.stance.node, line)
-      ui.text("The sign says to go {course(state, step)}. They follow \"{words}\".")
+      ui.text("The sign says to go {course(state, step)}.\nThey follow \"{words}\".")
     }
     :only_way => ui.text("The only way on is {course(state, step)}.")
     :guess(lapse) => ui.text(

@@ -3,7 +3,7 @@ import ./model { side_words }
 import ./sample { draw }
 import ./screen { Desk, paragraphs, screen_after }
 import ./ship { Ship }
-import ./sketch { at, crossroads, each_maze, empty_ship, tee }
+import ./sketch { at, crossroads, each_maze, empty_ship, stairwell, tee }
 
 test "each turn is told in the stranger's own left and right" {
   (downs, words) = each((0, "left"), (1, "ahead"), (2, "right"))
@@ -16,6 +16,16 @@ test "a watched walk shows the line that was followed" {
   var desk = Desk.new(tee(LineCount(line_count)))
   expect paragraphs(desk.press("w{"\x1b[B".repeat(downs)}\r "))[2]
     == "The sign says to go left. They follow \"{line}\"."
+}
+
+test "a small terminal shows the line that was followed, and all of its sign" {
+  var plan = stairwell()
+  plan.apply(:rename_deck(1, "Promenade"))
+  plan.apply(:set_destination(at(1, 3, 1), "A la carte Restaurant"))
+  plan.apply(:set_sign(at(2, 3), :aft, each(1..=9)))
+  var small = Desk.new(plan, rows: 24), tall = Desk.new(plan)
+  (shown, whole) = (small.press("w\r "), tall.press("w\r "))
+  expect shown.filter(row => row != "") == whole.filter(row => row != "")
 }
 
 test "a stranger who sets out facing a wall is told to go back" {
