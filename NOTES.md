@@ -51,6 +51,7 @@ Groups:
   before it. Then each one is named, if any allowed wording that fits names it and all those named
   before it, and still tells all those from the first round. The sign has those names, and just the
   group lines that the first round still needs.
+- A plan file in which a group and a destination have the same name isn't opened.
 - A group's line comes after the names with the same arrow, and several go by name.
 - If any destination has a group, the export ends with a directory. It has the groups and their
   destinations by name, and each one's decks from the bottom up.
