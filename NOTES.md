@@ -1,11 +1,11 @@
 # Notes
 
 ## Open questions about the spec
-- **Does a group still hold its name while none of its destinations is on the plan?** We say no, or
-  erasing them would block that name for good. A destination may then take it. While one has it,
-  putting one of the group's destinations back is refused.
-- **How is a group respelled, if case is ignored?** A destination that joins a group takes its
-  spelling. So it can only be changed from the group's last destination, or by way of another name.
+- **May an idle line go, if its group's line would then send its readers the wrong way?** We say no,
+  though the ticket makes no exception. With Kiosk in Food, "← Food / → Sport / ↓ Kiosk" keeps its
+  last line. Without it, "← Food" would stand for Kiosk, against rule 4. It stays whenever the group's
+  line has another arrow or deck, even for a way that's just as short, since a group's line is allowed
+  only beside such names. To be rid of it, take the destination out of its group.
 
 ## Rules that must always hold
 1. An arrow is right for someone who stands facing the sign.
@@ -18,6 +18,8 @@
 7. My plan is never lost: not by a slip of the finger, a failed save or a second copy of the program.
 8. Groups never make a stranger guess where they wouldn't have without them.
 9. No group has the same name as a destination. An edit that would give it one is refused.
+10. Leaving off idle lines changes no walk's route or guesses.
+11. A ↓ line that a walk follows, or that's for a vital destination, stays on its sign.
 
 ## Other rules
 The owner has decided these:
@@ -35,6 +37,10 @@ The owner has decided these:
   `groups` in lower case, or that entry is ignored.
 - These limits are acceptable: thousands of destinations are slow to edit, the panel doesn't scroll,
   `X` removes a deck without asking, and `--print` ignores `--export`.
+- A group holds its name only while one of its destinations is on the plan. Otherwise a destination
+  may take it, and while one has it, putting one of the group's destinations back is refused.
+- A destination that joins a group takes its spelling. So that can only be changed from the group's
+  last destination, or by way of another name.
 
 Groups:
 - A destination has at most one group. Groups are named as destinations are, ignoring case. Like
@@ -55,6 +61,13 @@ Groups:
 - A group's line comes after the names with the same arrow, and several go by name.
 - If any destination has a group, the export ends with a directory. It has the groups and their
   destinations by name, and each one's decks from the bottom up.
+
+Idle lines:
+- A line is *idle* if it names a destination that isn't vital, its arrow is ↓, along a corridor or to
+  stairs, and no walk to that destination comes face to face with the sign. A walk that sets out
+  facing the sign counts, whether or not it has a choice there. A group's line is never idle.
+- A sign is filled first, and then its idle lines are left off, except as the open question says.
+  Nothing takes their place, so it may have room to spare, or be blank. It still holds as many lines.
 
 The rest:
 - Squares are joined only where a corridor was drawn between them. There are no open rooms.
