@@ -3,9 +3,9 @@
 ## Open questions about the spec
 - **May an idle line go, if its group's line would then send its readers the wrong way?** We say no,
   though the ticket makes no exception. With Kiosk in Food, "← Food / → Sport / ↓ Kiosk" keeps its
-  last line. Without it, "← Food" would stand for Kiosk, against rule 4. It stays whenever the group's
-  line has another arrow or deck, even for a way that's just as short, since a group's line is allowed
-  only beside such names. To be rid of it, take the destination out of its group.
+  last line. Without it, "← Food" would stand for Kiosk, against rule 4. It stays even if ← is just as
+  short a way, since a group's line may only stand for what would have had the same arrow. To be rid
+  of it, take the destination out of its group.
 
 ## Rules that must always hold
 1. An arrow is right for someone who stands facing the sign.

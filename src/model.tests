@@ -276,6 +276,37 @@ fn choose_wording(all: [Place], spot: Spot, ranked: [Candidate], line_count: Int
 
 // The wording of every sign, by its spot and the side that it faces.
 pub fn sign_lines(plan: Ship) -> Map<(Spot, Side), Wording> {
+  Map.of(filled_signs(plan).entry_list(), entry => {
+    (spot, facing) = entry.key
+    (entry.key, leave_off_idle(plan, spot, facing, entry.value))
+  })
+}
+
+fn is_idle(plan: Ship, facing: Side, line: Candidate) -> Bool {
+  has_readers = line.rank.1 < 0
+  turn(facing, line.move).0 == "↓" and not has_readers and plan.importance_of(line.name) != :vital
+}
+
+// An idle line goes if each group's line is still allowed without it, and still reads the same.
+fn leave_off_idle(plan: Ship, spot: Spot, facing: Side, filled: Wording) -> Wording {
+  all = places(plan)
+  candidates = filled.names + filled.groups.flat_map(line => line.members)
+  var wording = filled
+  for idle in filled.names.filter(line => is_idle(plan, facing, line)) {
+    names = wording.names.filter(line => line != idle)
+    groups =
+      filled.groups.filter_map(line => allowed_line(all, spot, candidates, names, line.group))
+    if groups.map(line => line.text(plan, spot, facing))
+        == filled.groups.map(line => line.text(plan, spot, facing)) {
+      wording = Wording { names, groups }
+    }
+  }
+
+  wording
+}
+
+// What each sign is filled with, before its idle lines are left off.
+pub fn filled_signs(plan: Ship) -> Map<(Spot, Side), Wording> {
   (spots, all) = (drawn_spots(plan), places(plan))
   var lines = Map<(Spot, Side), List<Candidate>>()
   for spot in spots {

@@ -21,13 +21,15 @@ pub data GroupLine { group: Size, arrow: Arrow, landing: Landing? }
 pub type Line = name(NameLine) | group(GroupLine)
 
 // `ranked` has the line that each destination would have by name, whether or not there's room for
-// it. It and `names` begin with the most needed.
+// it. It and `names` begin with the most needed. `left_off` has the names that there was room for,
+// but which were idle.
 pub data Sign {
   node: Size,
   facing: Side,
   names: List<NameLine>,
   group_lines: List<GroupLine>,
   ranked: List<NameLine>,
+  left_off: List<NameLine> = [],
 }
 
 pub fn Sign.lines(self) -> List<Line> {
@@ -238,6 +240,21 @@ proof fn filling_goes_by_need(chart: Chart, written: Sign, line_count: LineCount
   }
 
   claim goes_by_need(chart, written, needs)
+}
+
+// Nothing takes their place.
+pub fn Sign.without_idle_lines(take self, chart: Chart) -> Sign {
+  left_off = @names.filter(line => @can_do_without(chart, line))
+  names = @names.filter(line => not @can_do_without(chart, line))
+  Sign { ..self, names, left_off }
+}
+
+// An idle name is beside its group's line only because that points another way. So it has to stay,
+// or the group's line would stand for it.
+fn Sign.can_do_without(self, chart: Chart, line: NameLine) -> Bool {
+  goal = chart.destinations[line.destination]
+  is_idle = line.arrow == :back and line.need.passing == 0 and goal.importance != :vital
+  is_idle and not @group_lines.any(shared => goal.group == shared.group)
 }
 
 // A line for each destination that can be reached from here.

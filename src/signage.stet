@@ -75,7 +75,8 @@ pub fn Signage.new(plan: Ship) -> Signage {
   for (node, facing), needs in count_needs(ways) {
     line_count = ways.walkways.nodes[node].square.signs.get(facing)
       else panic("needs are counted only where there's a sign")
-    signs[(node, facing)] = Sign.write(ways, node, facing, line_count, needs)
+    filled = Sign.write(ways, node, facing, line_count, needs)
+    signs[(node, facing)] = filled.without_idle_lines(ways)
   }
 
   Signage { chart: ways, signs }

@@ -1,7 +1,9 @@
 import ./deck { Start }
 import ./model
 import ./sample { draw }
-import ./sketch { at, crossroads, each_maze }
+import ./sketch { at, crossroads, each_maze, shop_tee, tee }
+import ./survey { Survey }
+import ./wording { in_reading_order, line_text, schedule }
 
 // The destinations on the sign at (0, 0) that faces aft.
 fn listed(plan: Ship) -> List<Text> {
@@ -88,4 +90,89 @@ test "every sign has the model's lines, which point the model's way" (seed: u64)
       expect model.told_move(plan, signage, written, member.name) == member.move
     }
   }
+}
+
+// Each sign's lines from top to bottom, in the order of the export.
+fn readings(plan: Ship) -> List<Text> {
+  found = Survey.new(plan)
+  found.signage.signs.values().map(written => {
+    in_reading_order(written).map(line => line_text(plan, found, written.node, line)).join(" / ")
+  })
+}
+
+fn summary(plan: Ship) -> Text { Survey.new(plan).summary() }
+
+test "a ↓ line that nobody follows is left off, and the sign holds as many as it did" {
+  expect schedule(shop_tee(), Survey.new(shop_tee()))
+    .ends_with("Main, square 2,3, facing aft, holds 4 lines:\n  ← Bar\n  → Gym\n")
+  expect summary(shop_tee()) == "2 of 2 walks guided all the way"
+}
+
+test "a ↓ line stays for a vital destination, but not for a busy one" {
+  var plan = shop_tee()
+  plan.apply(:set_importance("Shop", :busy))
+  expect readings(plan) == ["← Bar / → Gym"]
+  plan.apply(:set_importance("Shop", :vital))
+  expect readings(plan) == ["← Bar / → Gym / ↓ Shop"]
+}
+
+test "a ↓ line stays for a walk that sets out facing the sign" {
+  var plan = shop_tee()
+  plan.apply(:set_start(at(2, 3), Start { name: "Lobby", looking: :fore }))
+  expect readings(plan) == ["← Bar / → Gym / ↓ Shop"]
+  expect summary(plan) == "5 of 5 walks guided all the way"
+
+  plan.apply(:set_start(at(2, 3), Start { name: "Lobby", looking: :aft }))
+  expect readings(plan) == ["← Bar / → Gym"]
+  expect summary(plan) == "2 of 5 walks guided all the way, guessing at 1 junction"
+}
+
+test "other arrows stay though nobody follows them, and a sign of idle lines is blank" {
+  var plan = shop_tee()
+  plan.apply(:set_start(at(0, 3), none))
+  expect readings(plan) == ["← Bar / → Gym"]
+
+  for spot in [at(2, 2), at(2, 4)] { plan.apply(:set_destination(spot, none)) }
+  expect schedule(plan, Survey.new(plan))
+    .ends_with("\nMain, square 2,3, facing aft, holds 4 lines, blank\n")
+}
+
+test "a ↓ line stays for a walk that has no choice to make" {
+  var plan = shop_tee()
+  plan.apply(:set_sign(at(0, 3), :fore, 4))
+  expect readings(plan) == ["", "← Bar / → Gym"]
+  plan.apply(:set_start(at(0, 3), Start { name: "Gangway", looking: :aft }))
+  expect readings(plan) == ["↓ Bar / ↓ Gym", "← Bar / → Gym"]
+}
+
+test "a ↓ line to stairs is left off too" {
+  var plan = shop_tee()
+  plan.apply(:insert_deck(1, "Upper"))
+  draw(edit plan, at(0, 3, 1), "ff")
+  plan.apply(:set_destination(at(0, 3, 1), "Pool"))
+  plan.apply(:draw_stairs(at(2, 3), :fore, :up))
+  plan.apply(:set_sign(at(2, 3), :fore, 4))
+  expect readings(plan) == ["↑ Shop / ← Gym / → Bar", "↑ Pool (up to Upper) / ← Bar / → Gym"]
+  expect summary(plan) == "3 of 3 walks guided all the way"
+}
+
+test "an idle line stays if its group's line would send its readers the wrong way" {
+  var plan = tee(3)
+  plan.apply(:set_destination(at(1, 3), "Kiosk"))
+  plan.apply(:set_group("Kiosk", "Food"))
+  expect readings(plan) == ["← Food / → Sport / ↓ Kiosk"]
+
+  // Here Food has no line, so it can't mislead anyone.
+  plan.apply(:set_sign(at(2, 3), :aft, 7))
+  expect readings(plan) == ["← Bar / ← Cafe / ← Grill / → Gym / → Pool / → Spa"]
+}
+
+// The Kiosk is as near by the left as by going back, but only going back is signed.
+test "an idle line stays if its group's line points another way that's just as short" {
+  var plan = tee(3)
+  draw(edit plan, at(1, 3), "pf")
+  plan.apply(:set_sign(at(1, 3), :fore, 1))
+  plan.apply(:set_destination(at(1, 2), "Kiosk"))
+  plan.apply(:set_group("Kiosk", "Food"))
+  expect readings(plan)[1] == "← Food / → Sport / ↓ Kiosk"
 }

@@ -63,6 +63,24 @@ pub fn tee(line_count: LineCount) -> Ship {
   plan
 }
 
+// A smaller T, with a sign of four lines at (2, 3), and a Shop that's behind its readers:
+//
+//                       Bar
+//     Gangway, Shop ---- +
+//                       Gym
+pub fn shop_tee() -> Ship {
+  var plan = empty_ship(["Main"])
+  draw(edit plan, at(0, 3), "ff")
+  draw(edit plan, at(2, 2), "ss")
+  plan.apply(:set_start(at(0, 3), Start { name: "Gangway", looking: :fore }))
+  plan.apply(:set_sign(at(2, 3), :aft, 4))
+  for (spot, name) in [(at(0, 3), "Shop"), (at(2, 2), "Bar"), (at(2, 4), "Gym")] {
+    plan.apply(:set_destination(spot, Name(name)))
+  }
+
+  plan
+}
+
 // Three decks that one stairwell joins. Its sign, at (2, 3) on Main, holds one line. The Cafe and
 // the Bar are on Upper and the Grill is on Top, and all three are in Food.
 pub fn stairwell() -> Ship {

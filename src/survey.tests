@@ -77,7 +77,7 @@ fn first_guess(plan: Ship, signs: Signage, start: Spot, destination: Size) -> (S
   none
 }
 
-test "every arrow shortens the walk, and every sign is as full as it can be" (
+test "every arrow shortens the walk, and every sign is filled as far as it can be" (
   doodles: List<Doodle>,
   seed: u64,
 ) {
@@ -90,7 +90,7 @@ test "every arrow shortens the walk, and every sign is as full as it can be" (
       written = signs.signs.get((node, facing)) else panic("a sign wasn't written")
       reachable = lengths.count(to_place => to_place.get(spot) is some(length) and length > 0)
       line_count = plan.square(spot).signs.get(facing) else panic("it's hung")
-      expect written.lines().size == min(reachable, line_count)
+      expect written.lines().size + written.left_off.size == min(reachable, line_count)
       expect Set.of(written.names.map(line => line.destination)).size == written.names.size
       expect Set.of(written.group_lines.map(line => line.group)).size == written.group_lines.size
       for index, place in signs.chart.destinations {
