@@ -4,7 +4,7 @@ import ./model { side_words }
 import ./sample { draw }
 import ./screen { Desk, paragraphs, screen_after }
 import ./ship { Ship }
-import ./sketch { Three, at, crossroads, drawn_spots, each_maze, maze }
+import ./sketch { Three, at, crossroads, drawn_spots, each_maze, maze, shop_tee }
 
 test "a full sign shows its own lines, and not those that were left off" {
   var plan = crossroads()
@@ -14,6 +14,19 @@ test "a full sign shows its own lines, and not those that were left off" {
     "Sign facing aft ↑ Gym ← Bar",
     "? Guessing, looking forward On 1 walk to Spa: the sign is full.",
   ]
+}
+
+test "an idle line leaves an empty row, and comes and goes with each edit and undo" {
+  var desk = Desk.new(shop_tee())
+  for (keys, rows) in [
+    ("", "← Bar → Gym · ·"),
+    ("i", "← Bar → Gym · ·"),
+    ("i", "← Bar → Gym ↓ Shop ·"),
+    ("u", "← Bar → Gym · ·"),
+  ] {
+    _ = (desk.go_to(at(0, 3)), desk.press(keys))
+    expect paragraphs(desk.go_to(at(2, 3))) == ["Sign facing aft {rows}"]
+  }
 }
 
 test "Tab shows each sign of a square, with the model's lines and no more rows than it holds" (

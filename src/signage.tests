@@ -1,7 +1,7 @@
 import ./deck { Start }
 import ./model
 import ./sample { draw }
-import ./sketch { at, crossroads, each_maze, shop_tee, tee }
+import ./sketch { at, crossroads, each_maze, fork, shop_tee, tee }
 import ./survey { Survey }
 import ./wording { in_reading_order, line_text, schedule }
 
@@ -175,4 +175,20 @@ test "an idle line stays if its group's line points another way that's just as s
   plan.apply(:set_destination(at(1, 2), "Kiosk"))
   plan.apply(:set_group("Kiosk", "Food"))
   expect readings(plan)[1] == "← Food / → Sport / ↓ Kiosk"
+}
+
+test "the generated ships have idle lines that go, and some that stay for a group's sake" {
+  var gone = 0, kept = 0
+  for seed in 0..100 {
+    signage = Signage.new(fork(u64(seed)))
+    for _, written in signage.signs {
+      gone += written.left_off.size
+      kept += written.names.count(line => {
+        goal = signage.chart.destinations[line.destination]
+        line.arrow == :back and line.need == (Need {}) and goal.importance != :vital
+      })
+    }
+  }
+
+  expect gone >= 5 and kept >= 5
 }

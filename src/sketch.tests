@@ -260,11 +260,38 @@ pub fn tower(seed: u64) -> Ship {
   plan
 }
 
+// A T whose arms are mostly a group each, with a few destinations on its stem, behind the readers
+// of the sign. Few of a maze's or a tower's signs have an idle name beside its group's line.
+pub fn fork(seed: u64) -> Ship {
+  var plan = empty_ship(["A"]), rng = random.new(seed)
+  draw(edit plan, at(0, 4), "ffff")
+  draw(edit plan, at(4, 0), "ssssssss")
+  plan.apply(:set_sign(at(4, 4), :aft, 2 + rng.below(8)))
+  for _ in 0..2 {
+    start = Start { name: "Cabin", looking: Side.all[rng.below(4)] }
+    plan.apply(:set_start(at(i32(rng.below(5)), 4), start))
+  }
+
+  for index, spot in drawn_spots(plan) {
+    is_on_stem = spot.point.y == 4
+    if is_on_stem and rng.below(3) > 0 { continue }
+
+    name = Name("room {index.zero_pad(2)}")
+    group = if is_on_stem or rng.below(8) == 0 { rng.below(3) } else { spot.point.y / 5 }
+    plan.apply(:set_destination(spot, name))
+    plan.apply(:set_importance(name, Importance.all[rng.below(3)]))
+    plan.apply(:set_group(name, Name("G{group}")))
+  }
+
+  plan
+}
+
 // A test that calls this runs on each of them.
 pub fn each_maze(seed: u64) -> Ship {
-  match each("plain", "grouped", "tower") {
+  match each("plain", "grouped", "fork", "tower") {
     "plain" => maze(seed)
     "grouped" => grouped_maze(seed)
+    "fork" => fork(seed)
     else => tower(seed)
   }
 }

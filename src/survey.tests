@@ -225,6 +225,41 @@ test "groups change no route, and add no guess" (seed: u64) {
   }
 }
 
+test "every walk goes the way, and follows the lines, that it would if idle lines stayed" (
+  seed: u64,
+) {
+  plan = each_maze(seed)
+  signs = Signage.new(plan)
+  filled = model.filled_signs(plan)
+  nodes = signs.chart.walkways.nodes
+  for destination, place in signs.chart.destinations {
+    for walk in model.walks(plan, place.name) {
+      origin = signs.chart.origins.first_where(start => nodes[start.node].spot == walk.start)
+        else panic("every start is an origin")
+      steps = stranger.walk(signs, origin, destination)
+      expect steps.map(step => nodes[step.way.to].spot) == walk.visits.map(visit => visit.move.to)
+      for index, visit in walk.visits {
+        seen = filled.get((visit.spot, visit.from))
+        is_named = seen is some(wording) and wording.has_name(place.name)
+        is_told = seen is some(wording) and wording.tells(place.name)
+        expect (steps[index].cue is :sign(:name(_))) == is_named
+        expect (steps[index].cue is :sign(_)) == is_told
+        expect (steps[index].cue is :guess(_)) == (visit.has_choice and not is_told)
+      }
+    }
+  }
+}
+
+test "a sign that a gap calls full has no room to spare" (seed: u64) {
+  plan = each_maze(seed)
+  found = Survey.new(plan)
+  for gap in found.gaps.filter(gap => gap.lapse == :sign_is_full) {
+    node = found.signage.chart.walkways.find(gap.spot) else panic("it's drawn")
+    expect found.signage.signs[(node, gap.from)].lines().size
+      == plan.square(gap.spot).signs.get(gap.from)
+  }
+}
+
 fn model_outcome(walk: model.Walk, guess_count: Size) -> Outcome {
   if walk.visits.is_empty() { return :no_route }
   if guess_count > 0 { :guesses(guess_count) } else { :guided }
