@@ -93,10 +93,25 @@ def check_wording(squares, groups, wording):
         heading, *lines = sign.splitlines()
         deck, x, y, facing = re.match(r"D(\d+), square (\d+),(\d+), facing (.*), ", heading).groups()
         spot = (int(deck), int(x), int(y))
-        assert len(lines) == squares[spot]["signs"][FACING[facing]], sign
         dx, dy = STEPS[FACING[facing]]
         turns = {"↑": (-dx, -dy), "↓": (dx, dy), "←": (-dy, dx), "→": (dy, -dx)}
         named = re.findall(r"Room \d+", sign)
+
+        # No shortest walk turns back, so only one that sets out facing the sign follows a ↓.
+        is_faced_at_start = squares[spot].get("start", {}).get("looking") == SIDES[turns["↑"]]
+        for room in re.findall(r"↓ (Room \d+)", sign):
+            assert is_faced_at_start or groups.get(room) in re.findall(r"Zone \d+", sign), sign
+
+        # A sign has room to spare only if all that it doesn't name lies behind its reader.
+        line_count = squares[spot]["signs"][FACING[facing]]
+        assert len(lines) <= line_count, sign
+        if len(lines) < line_count:
+            assert not is_faced_at_start, sign
+            for room in doors.keys() - named:
+                assert doors[room] == spot or any(
+                    step == turns["↓"] and remaining[room][to] + length == remaining[room][spot]
+                    for (step, _), (to, length) in ways[spot].items()), sign
+
         for line in lines:
             arrow, name, climb, level, by_stairs = re.fullmatch(
                 r"  (.) (\w+ \d+)(?: \((up|down) to D(\d+)\)|( \(by stairs\)))?", line).groups()
