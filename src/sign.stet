@@ -136,12 +136,19 @@ pub spec fn Sign.tells(self, chart: Chart, destination: Size) -> Bool {
   @has_name(destination) or @has_line_for_group_of(chart, destination)
 }
 
-// Whether each destination that can be reached is named, or else was left off a sign that's full. A
-// sign isn't filled by saying one thing twice.
+pub spec fn Sign.has_left_off(self, destination: Size) -> Bool {
+  @left_off.any(line => line.destination == destination)
+}
+
+// Whether each destination that can be reached is named, or was until idle lines were left off, or
+// else found the sign full. A sign isn't filled by saying one thing twice.
 pub spec fn is_well_filled(chart: Chart, written: Sign, line_count: LineCount) -> Bool {
   is_complete = every index, destination in chart.destinations {
-    if destination.is_beyond(written.node) and not written.has_name(index) {
-      written.size() == line_count and written.ranked.any(line => line.destination == index)
+    if destination.is_beyond(written.node)
+        and not written.has_name(index)
+        and not written.has_left_off(index) {
+      written.size() + written.left_off.size == line_count
+        and written.ranked.any(line => line.destination == index)
     }
   }
 
@@ -206,13 +213,16 @@ pub fn Sign.write(
   require node < chart.walkways.nodes.size, needs.size == chart.destinations.size
 
   claim result.node == node and result.facing == facing
-  claim result.size() <= line_count
+  claim result.size() <= line_count and result.left_off.is_empty()
   claim misleads_nobody(chart, result)
   claim is_well_filled(chart, result, line_count)
   claim loses_nothing_to_groups(chart, result, line_count)
   claim every line in result.names { has_its_need(line, needs) }
   claim every line in result.ranked { has_its_need(line, needs) }
   claim goes_by_need(chart, result, needs)
+  claim every line in result.group_lines {
+    chart.destinations.any(member => member.group == line.group)
+  }
 
   var ranked = possible_lines(chart, node, facing, needs)
   ranked.sort_by(line => rank(chart, node, line))
@@ -244,6 +254,14 @@ proof fn filling_goes_by_need(chart: Chart, written: Sign, line_count: LineCount
 
 // Nothing takes their place.
 pub fn Sign.without_idle_lines(take self, chart: Chart) -> Sign {
+  claim identical(result, Sign { ..self, names: result.names, left_off: result.left_off })
+  claim result.names.size + result.left_off.size == @names.size
+  claim every line in @names { result.names.has(line) or result.left_off.has(line) }
+  claim every line in result.names { @names.has(line) and not @can_do_without(chart, line) }
+  claim every line in result.left_off { @names.has(line) and @can_do_without(chart, line) }
+  claim if has_no_repeats(@names) { has_no_repeats(result.names) }
+  claim if misleads_nobody(chart, self) { misleads_nobody(chart, result) }
+
   left_off = @names.filter(line => @can_do_without(chart, line))
   names = @names.filter(line => not @can_do_without(chart, line))
   Sign { ..self, names, left_off }

@@ -2,13 +2,15 @@
 import ./chart { Chart, Origin, Stance, choice_count, is_chart_of }
 import ./compass { Side }
 import ./ship { Ship }
-import ./sign { Need, Sign, is_well_filled, loses_nothing_to_groups, misleads_nobody }
+import ./sign { NameLine, Need, Sign, is_well_filled, loses_nothing_to_groups, misleads_nobody }
 
 // The signs are by their node and the side that they face, and in that order. The screen, the
 // stranger and the export all take their wording from here.
 pub type Signage { pub readonly chart: Chart, pub readonly signs: Map<(Size, Side), Sign> }
   claim every (node, facing), each_sign in @signs { is_sound(@chart, node, facing, each_sign) }
   claim every place, each_sign in @signs { has_the_most_needed(@chart, place, each_sign) }
+  claim every place, each_sign in @signs { leaves_off_idle_lines(@chart, place, each_sign) }
+  claim every place, each_sign in @signs { takes_nothing_from_a_walk(@chart, place, each_sign) }
   // Every sign that's hung is written.
   claim every index, node in @chart.walkways.nodes {
     every facing: Side {
@@ -21,7 +23,7 @@ pub spec fn is_sound(chart: Chart, node: Size, facing: Side, written: Sign) -> B
     and written.facing == facing
     and node < chart.walkways.nodes.size
     and chart.walkways.nodes[node].square.signs.get(facing) is some(line_count)
-    and written.size() <= line_count
+    and written.size() + written.left_off.size <= line_count
     and is_well_filled(chart, written, line_count)
     and loses_nothing_to_groups(chart, written, line_count)
     and misleads_nobody(chart, written)
@@ -44,6 +46,44 @@ spec fn has_the_most_needed(chart: Chart, place: (Size, Side), written: Sign) ->
         }
     }
   }
+}
+
+// Whether the lines that were left off are the idle ones, but for those whose group has a line.
+spec fn leaves_off_idle_lines(chart: Chart, place: (Size, Side), written: Sign) -> Bool {
+  (every line in written.left_off { is_idle(chart, place, line) }) and every line in written.names {
+    not is_idle(chart, place, line) or written.has_line_for_group_of(chart, line.destination)
+  }
+}
+
+spec fn is_idle(chart: Chart, place: (Size, Side), line: NameLine) -> Bool {
+  line.arrow == :back
+    and not is_faced(chart, place, line.destination, chart.origins)
+    and chart.destinations.get(line.destination) is some(goal)
+    and goal.importance != :vital
+}
+
+// Whether nobody on their way, and nobody who looks for a vital destination, finds its line gone.
+spec fn takes_nothing_from_a_walk(chart: Chart, place: (Size, Side), written: Sign) -> Bool {
+  every index, destination in chart.destinations {
+    if written.has_left_off(index) {
+      destination.importance != :vital and every origin in chart.origins {
+        every stance in known_route(chart, origin, index) else [] {
+          (stance.node, stance.looking.opposite()) != place
+        }
+      }
+    }
+  }
+}
+
+// Whether a walk to this destination, from one of these origins, comes face to face with a sign.
+spec fn is_faced(chart: Chart, place: (Size, Side), destination: Size, origins: [Origin]) -> Bool {
+  any origin in origins {
+    faces(place, known_route(chart, origin, destination) else [])
+  }
+}
+
+spec fn faces(place: (Size, Side), route: [Stance]) -> Bool {
+  route.any(stance => (stance.node, stance.looking.opposite()) == place)
 }
 
 // What a destination's walks count for at a sign: its weight, for each time that one from these
@@ -73,13 +113,31 @@ pub fn Signage.new(plan: Ship) -> Signage {
   ways = Chart.new(plan)
   var signs = Map<(Size, Side), Sign>()
   for (node, facing), needs in count_needs(ways) {
-    line_count = ways.walkways.nodes[node].square.signs.get(facing)
-      else panic("needs are counted only where there's a sign")
-    filled = Sign.write(ways, node, facing, line_count, needs)
-    signs[(node, facing)] = filled.without_idle_lines(ways)
+    signs[(node, facing)] = finished_sign(ways, node, facing, needs)
   }
 
   Signage { chart: ways, signs }
+}
+
+fn finished_sign(ways: Chart, node: Size, facing: Side, needs: [Need]) -> Sign {
+  proved require are_the_needs(ways, (node, facing), needs)
+
+  claim is_sound(ways, node, facing, result)
+  claim has_the_most_needed(ways, (node, facing), result)
+  claim leaves_off_idle_lines(ways, (node, facing), result)
+  claim takes_nothing_from_a_walk(ways, (node, facing), result)
+
+  line_count = ways.walkways.nodes[node].square.signs.get(facing)
+    else panic("needs are counted only where there's a sign")
+  Sign.write(ways, node, facing, line_count, needs).without_idle_lines(ways)
+}
+
+spec fn are_the_needs(chart: Chart, place: (Size, Side), needs: [Need]) -> Bool {
+  needs.size == chart.destinations.size and every index, need in needs {
+    need.choosing == need_at(chart, place, index, chart.origins)
+      and need.choosing <= need.passing
+      and (need.passing > 0) == is_faced(chart, place, index, chart.origins)
+  }
 }
 
 // Each route is counted to its end, even past a junction where guidance runs out. That way, mending
@@ -91,11 +149,7 @@ fn count_needs(ways: Chart) -> Map<(Size, Side), List<Need>> {
     }
   }
 
-  claim every place, at_sign in result {
-    at_sign.size == ways.destinations.size and every index in 0..at_sign.size {
-      at_sign[index].choosing == need_at(ways, place, index, ways.origins)
-    }
-  }
+  claim every place, at_sign in result { are_the_needs(ways, place, at_sign) }
 
   var needs = Map<(Size, Side), List<Need>>()
   for index, node in ways.walkways.nodes {
@@ -138,14 +192,21 @@ spec fn is_counted_up_to(
   every place, at_sign in needs {
     at_sign.size == chart.destinations.size and every index, goal in chart.destinations {
       at_sign[index].choosing
-        == if index < destination {
-          need_at(chart, place, index, chart.origins)
-        } else if index == destination {
-          need_at(chart, place, index, origins)
-            + goal.importance.weight * choices_at(chart, place, route)
-        } else {
-          0
-        }
+          == if index < destination {
+            need_at(chart, place, index, chart.origins)
+          } else if index == destination {
+            need_at(chart, place, index, origins)
+              + goal.importance.weight * choices_at(chart, place, route)
+          } else {
+            0
+          }
+        and at_sign[index].choosing <= at_sign[index].passing
+        and (at_sign[index].passing > 0)
+          == if index < destination {
+            is_faced(chart, place, index, chart.origins)
+          } else {
+            index == destination and (is_faced(chart, place, index, origins) or faces(place, route))
+          }
     }
   }
 }
