@@ -47,6 +47,11 @@ When a sign is too small to name all that's needed, it uses groups: "← Food" s
 in Food that the sign doesn't name. "↑ Food (by stairs)" means that each goes to their destination's
 own deck. The export then ends with a directory, which gives each destination's group and decks.
 
+Once a sign is filled, its idle lines are left off. A line is idle if it names a destination with a
+↓, no walk to that destination comes face to face with the sign, and the destination isn't vital.
+Nothing takes its place, so a sign may have room to spare, or be blank. An idle line stays only
+where its group's line would otherwise stand for it, as in "← Food / ↓ Kiosk" with Kiosk in Food.
+
 ## What's proved, and what's tested
 
 Proved for every ship, of the signs and gaps that the screen and the export are made from:
@@ -58,11 +63,16 @@ Proved for every ship, of the signs and gaps that the screen and the export are 
   and begins a shortest walk, so they always have less far to go. Left and right are theirs, and not
   the plan's. That holds of a group's line for every destination in the group that the sign doesn't
   name, unless it's on the sign's square.
-- A sign leaves a destination that can be reached unnamed only if it's full. It leaves one untold,
-  by name or by group, only if all its lines are for ones that are needed there at least as much.
-  Where a group has a line, that line and the group's names count as its most needed destination.
-  A need is the number of best routes, from all the starting points, that have a choice to make
-  while facing the sign, times the destination's weight.
+- A sign leaves a destination that can be reached unnamed only if its line was idle, or the sign was
+  full before its idle lines were left off. It leaves one untold, by name or by group, only if all
+  its lines are for ones that are needed there at least as much. Where a group has a line, that line
+  and the group's names count as its most needed destination. A need is the number of best routes,
+  from all the starting points, that have a choice to make while facing the sign, times the
+  destination's weight.
+- Only idle lines are left off a filled sign, so never one for a vital destination, or one that's
+  read on the best route from any starting point. No idle line stays, unless its group has a line on
+  that sign. That the group's line then points another way, and that strangers go and guess just as
+  they would if idle lines stayed, is only tested.
 - Groups never cost the most needed destinations their directions. A sign of N lines tells each of
   the first N in order of need, if some walk has to choose there for it. That those N are the ones
   it names without groups, and that groups change no route, is only tested.
@@ -88,8 +98,8 @@ Only tested, against a plain model on generated ships and by examples:
 - That every corridor and flight that's drawn can be taken, how long each is, and that every
   destination is found, with its doors, its decks and its group. "Shortest", "can be reached" and
   "by stairs" rest on these.
-- That a sign tells and names as many as it can, and has no group's line that it doesn't need. The
-  model tries every allowed wording.
+- That a sign is filled to tell and name as many as it can, and has no group's line that it doesn't
+  need. The model tries every allowed wording.
 - That the list of walks, and the count of them, leave none out.
 - The weights 1, 3 and 10, ties between ways or between lines, and that a stranger walks the very
   route that was counted for them.
