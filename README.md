@@ -54,52 +54,55 @@ where its group's line would otherwise stand for it, as in "← Food / ↓ Kiosk
 
 ## What's proved, and what's tested
 
+Two terms are used below. A *best route* is the shortest walk that the program picks from a starting
+point to a destination. A destination's *need* at a sign counts its best routes that have a choice
+to make while facing that sign. Each counts 1, or 3 if the destination is busy and 10 if it's vital.
+
 Proved for every ship, of the signs and gaps that the screen and the export are made from:
-- They're those of the plan as it is now, after any edit, undo or redo. Every sign that's hung is
-  written.
+- They're up to date after any edit, undo or redo, and every sign that's hung is written.
 - No sign has more lines than it holds, counting groups' lines, or has two for one destination or
   group.
-- Someone who faces a sign and turns as an arrow says takes a corridor or stairs that's drawn there
-  and begins a shortest walk, so they always have less far to go. Left and right are theirs, and not
-  the plan's. That holds of a group's line for every destination in the group that the sign doesn't
-  name, unless it's on the sign's square.
-- A sign leaves a destination that can be reached unnamed only if its line was idle, or the sign was
-  full before its idle lines were left off. It leaves one untold, by name or by group, only if all
-  its lines are for ones that are needed there at least as much. Where a group has a line, that line
-  and the group's names count as its most needed destination. A need is the number of best routes,
-  from all the starting points, that have a choice to make while facing the sign, times the
-  destination's weight.
-- Only idle lines are left off a filled sign, so never one for a vital destination, or one that's
-  read on the best route from any starting point. No idle line stays, unless its group has a line on
-  that sign. That the group's line then points another way, and that strangers go and guess just as
-  they would if idle lines stayed, is only tested.
-- Groups never cost the most needed destinations their directions. A sign of N lines tells each of
-  the first N in order of need, if some walk has to choose there for it. That those N are the ones
-  it names without groups, and that groups change no route, is only tested.
-- A stranger reads only a sign that's on their square and faces them. They guess just when they have
-  no single way on, and no such sign has their destination or its group.
+- Someone who faces a sign and turns as an arrow says begins a shortest walk, by a corridor or stairs
+  that's drawn there. Left and right are their own. A group's line does this for every destination
+  in the group that the sign doesn't name, except one on the sign's own square.
+- A sign names every destination that can be reached from it, unless it ran out of room or the line
+  was idle. Idle lines take up room, since they're left off only after the sign is filled.
+- If a sign gives a destination no line, by name or by group, all its lines are for ones that are
+  needed there at least as much. Where a group has a line, that line and the group's names all count
+  as its most needed destination.
+- Groups never cost the most needed destinations their directions. On a sign of 4 lines, say, each of
+  the 4 most needed has a line, by name or by group, if it's needed there at all.
+- Only idle lines are left off a filled sign. So a line is never taken away if it's for a vital
+  destination, or if a best route to its destination faces the sign. No idle line stays, unless its
+  group has a line on that sign.
+- A stranger reads only a sign that's on their square and faces them. They guess exactly when there's
+  a choice of ways, and no such sign has their destination or its group.
 - There's a gap wherever the stranger from any starting point has to guess, however often they've
   guessed before, and nowhere else. A walk is called guided only if it arrives with no guess.
 
-Proved of saving:
-- The editor doesn't end with unsaved changes until the plan has been saved, copied to
-  `unsaved-plans/` or printed. It knows of changes by a count, which every edit, undo and redo raises.
-  That says nothing of a kill, a power cut or a panic outside the screen.
-- Only a save, a rescue and an export write files. A save and a rescue write the plan that they're
-  given. A save goes through the library's check that the file still holds what was last read or
-  written, a rescue only makes a new file, and an export first checks that its file isn't the plan.
-  That it also leaves other ships' plans alone is only tested.
+Those proofs take it on trust that each destination has the doors, group and importance that you
+gave it. So it's only tested that one you made vital is treated as vital. They also rest on two
+checks that run at every edit: that the distances are the shortest there are, and that no stranger
+strays from a shortest walk. It's proved that only true distances pass. That every plan passes both
+checks is only tested.
 
-Checked each time the plan changes: the remaining walks are the shortest that there are, and no
-stranger's step strays from one. It's proved that the first check passes only the true lengths. The
-proofs above are about the edits that get past these checks. It's only tested that they all do.
+Proved of saving:
+- Once the editor's screen has closed, any unsaved changes are saved, or else rescued to
+  `unsaved-plans/`, or else printed. That doesn't cover a kill, a power cut or a crash outside the
+  screen. Nor does it cover closing the terminal, or a signal, while a large ship is still catching
+  up with your keys. The program then stops after 5 s, and unsaved work can be lost (see REVIEWS.md).
+- Only a save, a rescue and an export write files. A save first checks that the file still holds
+  what was last read or written. A rescue only makes a new file. An export first checks that its file
+  isn't the open plan. That it also leaves other ships' plans alone is only tested.
 
 Only tested, against a plain model on generated ships and by examples:
 - That every corridor and flight that's drawn can be taken, how long each is, and that every
-  destination is found, with its doors, its decks and its group. "Shortest", "can be reached" and
-  "by stairs" rest on these.
+  destination is found, with its decks. "Shortest", "can be reached" and "by stairs" rest on these.
 - That a sign is filled to tell and name as many as it can, and has no group's line that it doesn't
   need. The model tries every allowed wording.
+- That groups change no route and add no guess, and that leaving off idle lines changes no route or
+  guess.
+- That an idle line stays only where its group's line points another way.
 - That the list of walks, and the count of them, leave none out.
 - The weights 1, 3 and 10, ties between ways or between lines, and that a stranger walks the very
   route that was counted for them.
