@@ -2,46 +2,10 @@
 """Runs the built program on a ship the size of the largest liners, and checks its exported
 wording against a search of this script's own. Then it times an edit on a terminal. It does both
 without groups, and then with them."""
-import fcntl, heapq, json, os, pty, random, re, select, struct, subprocess, termios, time
+import heapq, re, subprocess, time
+from harness import DECKS, LENGTH, PROGRAM, SIDES, STEPS, Editor, build_liner, read_plan, save_liner
 
-PROGRAM = os.environ["PROGRAM"]
-DECKS, LENGTH, BEAM = 18, 120, 12
-STEPS = {"fore": (1, 0), "starboard": (0, 1), "aft": (-1, 0), "port": (0, -1)}
-SIDES = {step: side for side, step in STEPS.items()}
 FACING = {"forward": "fore", "to starboard": "starboard", "aft": "aft", "to port": "port"}
-
-
-def build_liner():
-    """Returns the squares, by (deck, x, y)."""
-    squares = {}
-
-    def open_side(spot, side, kind):
-        squares.setdefault(spot, {"exits": {}})["exits"][side] = kind
-
-    def corridor(deck, x, y, side):
-        dx, dy = STEPS[side]
-        open_side((deck, x, y), side, "corridor")
-        open_side((deck, x + dx, y + dy), SIDES[-dx, -dy], "corridor")
-
-    for deck in range(DECKS):
-        for x in range(LENGTH):
-            corridor(deck, x, 0, "fore")
-            corridor(deck, x, BEAM, "fore")
-        for x in range(0, LENGTH + 1, 10):
-            for y in range(BEAM):
-                corridor(deck, x, y, "starboard")
-        for x in range(0, LENGTH + 1, 30):
-            open_side((deck, x, BEAM // 2), "fore", "stairs")
-
-    rng = random.Random(1)
-    for number, spot in enumerate(rng.sample(sorted(squares), 100)):
-        squares[spot]["destination"] = f"Room {number}"
-    for number, spot in enumerate(rng.sample(sorted(squares), 100)):
-        squares[spot]["start"] = {"name": f"Cabin {number}", "looking": rng.choice(list(STEPS))}
-    for square in squares.values():
-        if len(square["exits"]) > 2:
-            square["signs"] = {side: rng.randint(1, 9) for side in square["exits"]}
-    return squares
 
 
 def moves(squares, spot):
@@ -128,43 +92,21 @@ def check_wording(squares, groups, wording):
     return sum(sign.count("Zone") for sign in signs)
 
 
-def wait_for(terminal, text):
-    seen = b""
-    while text.encode() not in seen:
-        assert select.select([terminal], [], [], 30)[0], f"it didn't show {text}"
-        seen += os.read(terminal, 65536)
-
-
 def time_an_edit():
-    terminal, other_end = pty.openpty()
-    fcntl.ioctl(terminal, termios.TIOCSWINSZ, struct.pack("HHHH", 50, 200, 0, 0))
-    child = subprocess.Popen([PROGRAM, "liner.json"], stdin=other_end, stdout=other_end)
-    try:
-        wait_for(terminal, "guided")
+    with Editor(200, 50) as editor:
         started = time.monotonic()
-        os.write(terminal, b"X")
-        wait_for(terminal, "Removed")
+        editor.type("X")
+        editor.wait_for("Removed")
         print(f"an edit took {time.monotonic() - started:.2f} s")
-        os.write(terminal, b"q")
-        while child.poll() is None and time.monotonic() < started + 30:
-            if select.select([terminal], [], [], 0.1)[0]:
-                os.read(terminal, 65536)
-        assert child.poll() == 0
-    finally:
-        child.kill()
-    with open("liner.json") as saved:
-        assert len(json.load(saved)["decks"]) == DECKS - 1
+        editor.type("q")
+        assert editor.wait_for_exit() == 0 and time.monotonic() < started + 30
+    assert len(read_plan("liner.json")["decks"]) == DECKS - 1
 
 
 squares = build_liner()
-decks = [{"name": f"D{deck}",
-          "squares": {f"{x},{y}": square for (on, x, y), square in squares.items() if on == deck}}
-         for deck in range(DECKS)]
 guided = []
 for groups in [{}, zones(squares)]:
-    with open("liner.json", "w") as plan:
-        json.dump({"decks": decks, "groups": {room.lower(): groups[room] for room in groups}}, plan)
-
+    save_liner(squares, groups)
     wording = subprocess.check_output([PROGRAM, "liner.json", "--print"], encoding="utf-8")
     assert (check_wording(squares, groups, wording) > 0) == bool(groups)
     guided.append(int(re.search(r"(\d+) of [\d,]+ walks guided", wording).group(1)))
