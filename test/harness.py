@@ -1,8 +1,12 @@
 """What the scripts share: a ship the size of the largest liners, and the built program on a
 terminal of its own."""
-import fcntl, json, os, pty, random, select, signal, struct, subprocess, tempfile, termios, time
+import contextlib, fcntl, json, os, pty, random, select, signal, struct, subprocess, tempfile
+import termios, time
 
 PROGRAM = os.environ["PROGRAM"]
+FIRST_FOLDER = os.getcwd()
+RESCUED = "unsaved-plans/1.json"
+LEFT = "\x1b[D"
 DECKS, LENGTH, BEAM = 18, 120, 12
 STEPS = {"fore": (1, 0), "starboard": (0, 1), "aft": (-1, 0), "port": (0, -1)}
 SIDES = {step: side for side, step in STEPS.items()}
@@ -123,3 +127,36 @@ class Editor:
         while self.read(0):
             pass
         return self.process.returncode
+
+
+def new_liner():
+    """Moves to an empty folder, and saves the liner there."""
+    os.chdir(tempfile.mkdtemp(dir=FIRST_FOLDER))
+    save_liner(build_liner())
+
+
+@contextlib.contextmanager
+def unsaved_sickbay(has_second_copy):
+    """Gives an editor of a new liner that has just shown Sickbay. If there's a second copy, that
+    has saved Other first, and the editor says "Not saved"."""
+    new_liner()
+    with Editor() as editor:
+        if has_second_copy:
+            with Editor() as second:
+                second.type("dOther\rq")
+                assert second.wait_for_exit() == 0
+        editor.type("dSickbay\r")
+        editor.wait_for("Not saved" if has_second_copy else "● Sickbay")
+        yield editor
+
+
+def check_sickbay(has_second_copy):
+    """Checks that Sickbay is in the file where it belongs, and returns that plan."""
+    def first_door(path):
+        assert os.path.exists(path), f"there's no {path}"
+        return read_plan(path)["decks"][0]["squares"]["0,0"].get("destination")
+
+    path = RESCUED if has_second_copy else "liner.json"
+    assert first_door(path) == "Sickbay", f"Sickbay isn't in {path}"
+    assert first_door("liner.json") == "Other" if has_second_copy else not os.path.exists(RESCUED)
+    return read_plan(path)
