@@ -1,4 +1,5 @@
 // These tests run the real main on a simulated machine. Waiting takes no time there.
+import unix { SignalKind }
 import extra/tui
 import server/scenarios {
   HostProcess, main_host, becomes_true, read_file, run_command, start_command, write_file,
@@ -287,5 +288,38 @@ test "an export replaces any file but a plan, whoever has that open" (
 test "--print doesn't make a plan that's missing" with scenarios {
   scenarios.run(main, autostart: false, () => {
     expect run_command("ship.json --print").exit_code == 1 and read_file("ship.json") is none
+  })
+}
+
+type Stop = term | int | hup | quit | usr1
+
+// Each signal, with the pause before it in hundredths of a second.
+type Stops = List<(u8, Stop)> where it.size <= 6
+
+fn Stop.signal(self) -> SignalKind { SignalKind.from_name(@name) else panic("it's a signal") }
+
+test "whatever signals come, and however slow the disk, what the screen has shown is kept" (
+  first: Stop?,
+  later: Stops,
+  slowness: u8,
+  is_changed: Bool,
+) with scenarios {
+  scenarios.run(main, autostart: false, () => {
+    process = start("ship.json")
+    if is_changed { write_file("ship.json", "someone else's") }
+    scenarios.set_disk_fault(:slow(20ms * Int(slowness)), optional: true)
+    press(process, "ALido\r", "Lido (2 of 2)")
+    if first is some(stop) { process.signal(stop.signal()) } else { process.type_text("q") }
+    for (pause, stop) in later {
+      scenarios.wait(10ms * Int(pause))
+      process.signal(stop.signal())
+    }
+
+    expect process.wait_for_exit(1h) is not none
+    scenarios.set_disk_fault(:ok)
+    kept_in = if is_changed { "unsaved-plans/1.json" } else { "ship.json" }
+    expect deck_names(kept_in) == ["Deck 1", "Lido"]
+    said = process.terminal_output() + process.stderr()
+    expect said.contains("it's in unsaved-plans/1.json") == is_changed
   })
 }

@@ -1,8 +1,8 @@
 #!/usr/bin/env python3
 """Sends Ctrl-C and signals to the built program while it's ending, with unsaved work on the
 liner."""
-import contextlib, signal, time
-from harness import LEFT, RESCUED, check_sickbay, unsaved_sickbay
+import contextlib, json, random, signal, time
+from harness import LEFT, RESCUED, build_liner, check_sickbay, unsaved_sickbay
 
 SCREEN_CLOSES = "\x1b[?1049l"
 
@@ -42,3 +42,29 @@ with unsaved_sickbay(True) as editor:
     editor.type(" " + LEFT * 5)
     repeat_until_it_ends(editor, ["Ctrl-C"], 1 / 30)
     check_ending(editor, True)
+
+# Any mix of them may come, as fast as they can be sent, while it's still busy with an edit.
+rng = random.Random(1)
+STOPS = ["Ctrl-C", signal.SIGINT, signal.SIGTERM, signal.SIGHUP, signal.SIGQUIT, signal.SIGUSR1]
+for _ in range(6):
+    has_second_copy = rng.choice([True, False])
+    with unsaved_sickbay(has_second_copy) as editor:
+        editor.type(" " + LEFT * rng.randint(0, 5))
+        editor.watch(0.05)
+        repeat_until_it_ends(editor, rng.sample(STOPS, rng.randint(1, 6)), rng.choice([1e-4, 0.03]))
+        check_ending(editor, has_second_copy)
+
+# With nowhere to rescue to, the whole plan is printed, even on a slow terminal with Ctrl-C held.
+with unsaved_sickbay(True) as editor:
+    open("unsaved-plans", "w").close()
+    editor.type("q")
+    editor.wait_for(SCREEN_CLOSES)
+    for _ in range(30):
+        send(editor, "Ctrl-C")
+        time.sleep(1 / 30)
+        editor.read(0)
+    editor.wait_for_exit()
+    printed = editor.output.decode().split(SCREEN_CLOSES)[-1]
+    plan, _ = json.JSONDecoder().raw_decode(printed, printed.index("{"))
+    assert plan["decks"][0]["squares"]["0,0"]["destination"] == "Sickbay"
+    assert sum(len(deck["squares"]) for deck in plan["decks"]) == len(build_liner())
