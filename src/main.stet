@@ -7,11 +7,13 @@ import json
 import screen_io { ScreenIo }
 import system
 import terminal
+import unix { SignalKind }
 import extra/term_ui as ui
 import ./app { App }
 import ./plan_file { PlanFile }
 import ./sample
 import ./ship { Ship }
+import ./stopping
 import ./survey { Survey }
 import ./view
 import ./wording
@@ -27,8 +29,6 @@ data Options {
 
 Options is cli.Cli { plan as "PLAN" }
 
-// How long the program has to finish after a signal such as SIGTERM.
-const time_to_stop = 5s
 const save_delay = 500ms
 
 // With the mouse off, a sign's wording can be selected and copied.
@@ -39,8 +39,13 @@ claim never uses files except [files.read, plan_file.PlanFile.save, plan_file.re
 
 data Failure { message: LogLine }
 
-// `saved_version` is the version of the draft that the file holds.
-type Editor { app: App, file: PlanFile, saved_version: Size = 0 }
+type Editor {
+  app: App,
+  file: PlanFile,
+  // The version of the draft that the file holds.
+  saved_version: Size = 0,
+  exit_code: u8 = 0,
+}
 
 fn open(options: Options) -> (Ship, PlanFile) {
   path = options.plan.path()
@@ -114,6 +119,8 @@ fn Editor.save_or_rescue(edit self, path: Path) {
 
   @save(path) catch e {
     copy_name = plan_file.rescue(@app.draft.plan.value) catch _ {
+      // In its normal mode, a terminal throws away the output that it hasn't shown at each Ctrl-C.
+      _ = Terminal.set_input_mode(:no_echo)
       Console.print(@app.draft.plan.to_json())
       fail Failure { message: "can't save the plan, so it's printed above: {e}" }
     }
@@ -152,33 +159,55 @@ fn export(state: App, options: Options) -> Text {
   "Wrote the wording of {count.with_noun("sign", "signs")} to {path.display()}."
 }
 
-// Takes over the terminal, runs the view until it ends, and then puts the terminal back.
-fn run_on_screen(edit editor: Editor, options: Options) -> ui.Ending {
+fn Editor.run_view(edit self, options: Options) {
   path = options.plan.path()
-  (ending, received) = terminal.full_screen(time_to_stop, screen => with ScreenIo = screen.io() {
-    ui.run(
-      edit editor,
-      screen_options,
-      (edit current, edit provider) => with ui.View = edit provider {
-        view.show(edit current.app)
-        current.autosave(path)
-        if replace(edit current.app.wants_export, false) {
-          current.app.notice = export(current.app, options)
-        }
-      },
-    )
-  })
+  ending = ui.run(
+    edit self,
+    screen_options,
+    (edit current, edit provider) => with ui.View = edit provider {
+      view.show(edit current.app)
+      current.autosave(path)
+      if replace(edit current.app.wants_export, false) {
+        current.app.notice = export(current.app, options)
+      }
+    },
+  )
 
-  // If a signal stopped the program, it exits by that signal once main has returned.
-  if received is some(signal) { Signals.exit_with_signal(signal) }
-  ending
+  if ending is :interrupted { @exit_code = 130 }  // as a shell reports Ctrl-C
 }
 
-fn run(options: Options) -> u8 {
+// Takes over the terminal, runs the view until it ends, and then puts the terminal back. Returns
+// the signal that came, if one did.
+fn run_on_screen(edit editor: Editor, options: Options) -> SignalKind? {
+  // A grace period could run out before the work was saved.
+  (stopped_by, received) = with Signals = stopping.NoForcedExit {} {
+    terminal.full_screen(forever, screen => with ScreenIo = screen.io() {
+      stopping.until_signal(() => editor.run_view(options))
+    })
+  }
+
+  stopped_by else received
+}
+
+fn edit_plan(edit editor: Editor, options: Options) -> u8 {
   // However the screen ends, the work is then saved or rescued.
   claim after run_on_screen(_, _) returned _ { Editor.save_or_rescue called }
   claim after run_on_screen(_, _) failed _ { Editor.save_or_rescue called }
 
+  signal = run_on_screen(edit editor, options) catch e {
+    editor.exit_code = io.report(1, "signs: can't use the terminal: {e}")
+    none
+  }
+
+  editor.save_or_rescue(options.plan.path()) catch failure { editor.exit_code = report(failure) }
+
+  // If a signal stopped the program, it exits by that signal once main has returned. This starts a
+  // grace period, so it comes last.
+  if signal is some(kind) { Signals.exit_with_signal(kind) }
+  editor.exit_code
+}
+
+fn run(options: Options) -> u8 {
   (plan, file) = open(options)
   if options.print {
     io.write_stdout(wording.schedule(plan, Survey.new(plan))) catch e {
@@ -189,19 +218,12 @@ fn run(options: Options) -> u8 {
   }
 
   var editor = Editor { app: App.new(plan), file }
-  code: u8 = match run_on_screen(edit editor, options) {
-    :quit => 0
-    :interrupted => 130  // as a shell reports Ctrl-C
-  } catch e {
-    io.report(1, "signs: can't use the terminal: {e}")
-  }
-
-  // The work is saved however the screen ended.
-  editor.save_or_rescue(options.plan.path())
-  code
+  stopping.despite_signals(() => edit_plan(edit editor, options))
 }
+
+fn report(failure: Failure) -> u8 { io.report(1, "signs: {failure.message}") }
 
 fn main() -> u8 {
   options = cli.read<Options>("signs") catch e { return cli.report(e) }
-  run(options) catch failure { io.report(1, "signs: {failure.message}") }
+  run(options) catch failure { report(failure) }
 }

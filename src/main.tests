@@ -1,5 +1,4 @@
 // These tests run the real main on a simulated machine. Waiting takes no time there.
-import unix { SignalKind }
 import extra/tui
 import server/scenarios {
   HostProcess, main_host, becomes_true, read_file, run_command, start_command, write_file,

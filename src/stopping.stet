@@ -1,0 +1,30 @@
+// Keeps signals from ending the program before its work is safe.
+import sockets
+import tasks
+import unix { SignalKind }
+
+// Every signal that would end the program, and that it can catch.
+const stop_signals: List<SignalKind> = SignalKind.all.filter(kind => {
+  kind.can_be_received and not (kind is :winch | :cont | :tstp | :chld | :urg)
+})
+
+// Runs `f`, and meanwhile drops the signals that nothing inside it is waiting for.
+pub fn despite_signals(f: fn() -> u8) -> u8 { sockets.receive_signals(stop_signals, _ => f()) }
+
+// Runs `f`, and cancels it if a signal comes, with no grace period. Returns that signal.
+pub fn until_signal(f: fn()) -> SignalKind? {
+  sockets.receive_signals(stop_signals, signals => tasks.race(f, () => signals.next()).1)
+}
+
+// If `terminal.full_screen` catches SIGINT, one that follows another signal ends the program at
+// once, whatever the grace period. Under this provider it leaves SIGINT to the functions above. It
+// still has to see the others, or `kill` wouldn't end an editor that Ctrl-Z has suspended.
+pub data NoForcedExit {}
+
+pub NoForcedExit is Signals {
+  forward open_queue, release, received, exit_with_signal
+
+  fn catch(self, these: [SignalKind], mutes: Bool, ms: Int) -> Signals.catch {
+    Signals.catch(these.filter(kind => kind != :int), mutes, ms)
+  }
+}
