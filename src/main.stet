@@ -6,10 +6,12 @@ import io
 import json
 import screen_io { ScreenIo }
 import system
+import tasks
 import terminal
 import unix { SignalKind }
 import extra/term_ui as ui
 import ./app { App }
+import ./keyboard
 import ./plan_file { PlanFile }
 import ./sample
 import ./ship { Ship }
@@ -176,13 +178,22 @@ fn Editor.run_view(edit self, options: Options) {
   if ending is :interrupted { @exit_code = 130 }  // as a shell reports Ctrl-C
 }
 
+// Runs the view until it ends, the terminal closes or a signal comes. Returns that signal.
+fn run_until_stopped(edit editor: Editor, options: Options) -> SignalKind? {
+  with keyboard.Waiting = keyboard.Backlog {}, ScreenIo = stopping.StoppableScreen {} {
+    stopping.until_signal(() => {
+      tasks.cancel_when_with(edit editor, keyboard.listen, (edit it) => it.run_view(options))
+    })
+  }
+}
+
 // Takes over the terminal, runs the view until it ends, and then puts the terminal back. Returns
 // the signal that came, if one did.
 fn run_on_screen(edit editor: Editor, options: Options) -> SignalKind? {
   // A grace period could run out before the work was saved.
   (stopped_by, received) = with Signals = stopping.NoForcedExit {} {
     terminal.full_screen(forever, screen => with ScreenIo = screen.io() {
-      stopping.until_signal(() => editor.run_view(options))
+      run_until_stopped(edit editor, options)
     })
   }
 

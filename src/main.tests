@@ -62,6 +62,16 @@ test "a change is saved within a second, with the program still running" with sc
   })
 }
 
+test "a paste of any length is a name, and never commands" with scenarios {
+  name = "Xé".repeat(each(1, 40_000))
+  scenarios.run(main, autostart: false, () => {
+    process = start("ship.json")
+    process.type_text("\x1b[200~ALido\r\x1b[201~A\x1b[200~{name}\x1b[201~\rq")
+    expect process.wait_for_exit(10s) == 0
+    expect deck_names("ship.json") == ["Deck 1", name]
+  })
+}
+
 test "copies that edit one plan at the same time all keep their work" with scenarios {
   scenarios.run(main, autostart: false, () => {
     (first, second, third) = (start("ship.json"), start("ship.json"), start("ship.json"))

@@ -1,7 +1,9 @@
-// Keeps signals from ending the program before its work is safe.
+// Lets a signal stop the editor at any time, but not end the program before its work is safe.
+import screen_io { ScreenIo }
 import sockets
 import tasks
 import unix { SignalKind }
+import ./keyboard
 
 // Every signal that would end the program, and that it can catch.
 const stop_signals: List<SignalKind> = SignalKind.all.filter(kind => {
@@ -27,4 +29,13 @@ pub NoForcedExit is Signals {
   fn catch(self, these: [SignalKind], mutes: Bool, ms: Int) -> Signals.catch {
     Signals.catch(these.filter(kind => kind != :int), mutes, ms)
   }
+}
+
+// A screen whose view ends soon after it's canceled, however many keys are waiting.
+pub data StoppableScreen {}
+
+pub StoppableScreen is ScreenIo {
+  forward size, palette, is_full_screen, hold, release, draw, write, wait_for_resize, suspend
+
+  fn read(self, max_bytes: Size) -> ScreenIo.read { keyboard.next_key(max_bytes) }
 }
