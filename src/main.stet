@@ -11,6 +11,7 @@ import terminal
 import unix { SignalKind }
 import extra/term_ui as ui
 import ./app { App }
+import ./drawing
 import ./keyboard
 import ./plan_file { PlanFile }
 import ./sample
@@ -31,6 +32,8 @@ data Options {
 
 Options is cli.Cli { plan as "PLAN" }
 
+// How long a stalled terminal is waited for after a signal, once the plan is in a file.
+const time_to_stop = 5s
 const save_delay = 500ms
 
 // With the mouse off, a sign's wording can be selected and copied.
@@ -41,11 +44,16 @@ claim never uses files except [files.read, plan_file.PlanFile.save, plan_file.re
 
 data Failure { message: LogLine }
 
+// Why the last save failed, and where the plan was rescued to, if it could be.
+data Mishap { reason: io.Error, copy_name: Text? }
+
 type Editor {
   app: App,
   file: PlanFile,
   // The version of the draft that the file holds.
   saved_version: Size = 0,
+  // These two are only set as the program ends.
+  mishap: Mishap? = none,
   exit_code: u8 = 0,
 }
 
@@ -108,29 +116,43 @@ fn Editor.autosave(edit self, path: Path) {
   }
 }
 
+// Whether no file would take the plan.
+fn Editor.is_stranded(self) -> Bool { @mishap is some(mishap) and mishap.copy_name is none }
+
 fn Editor.save_or_rescue(edit self, path: Path) {
-  // Unsaved work ends up in the plan's file, in a rescued copy or on the terminal.
+  // Unsaved work ends up in the plan's file or in a rescued copy, or else is left to be printed.
   spec work = old @app.draft.plan.value
   claim old @saved_version == old @app.draft.version
     or any PlanFile.save(_, _, saved) returned _ { identical(saved, work) }
     or any plan_file.rescue(rescued) returned _ { identical(rescued, work) }
-    or Console.print(work.to_json()) called
-  claim if succeeds { @is_saved() }
+    or @is_stranded()
+  claim @is_saved() or @mishap is not none
+  claim identical(@app.draft, old @app.draft)
 
   if @is_saved() { return }
 
-  @save(path) catch e {
-    copy_name = plan_file.rescue(@app.draft.plan.value) catch _ {
-      // In its normal mode, a terminal throws away the output that it hasn't shown at each Ctrl-C.
-      _ = Terminal.set_input_mode(:no_echo)
-      Console.print(@app.draft.plan.to_json())
-      fail Failure { message: "can't save the plan, so it's printed above: {e}" }
-    }
+  @save(path) catch reason {
+    copy_name: Text? = plan_file.rescue(@app.draft.plan.value) catch _ { none }
+    @mishap = Mishap { reason, copy_name }
+  }
+}
 
+// Prints a plan that's stranded. If the plan isn't in its own file, this fails with where it is.
+fn Editor.account_for_plan(self) {
+  claim if @is_stranded() { Console.print(@app.draft.plan.to_json()) called }
+  claim if succeeds { @mishap is none }
+
+  Mishap { reason, copy_name } = @mishap else return
+  if copy_name is some(name) {
     fail Failure {
-      message: "can't save the plan, so it's in {system.unquoted_line(copy_name)}: {e}",
+      message: "can't save the plan, so it's in {system.unquoted_line(name)}: {reason}",
     }
   }
+
+  // In its normal mode, a terminal throws away the output that it hasn't shown at each Ctrl-C.
+  _ = Terminal.set_input_mode(:no_echo)
+  Console.print(@app.draft.plan.to_json())
+  fail Failure { message: "can't save the plan, so it's printed above: {reason}" }
 }
 
 // Returns what to tell the user.
@@ -187,30 +209,53 @@ fn run_until_stopped(edit editor: Editor, options: Options) -> SignalKind? {
   }
 }
 
-// Takes over the terminal, runs the view until it ends, and then puts the terminal back. Returns
-// the signal that came, if one did.
+// The work is saved before the screen is closed, since closing it waits for the terminal.
+fn edit_and_save(edit editor: Editor, options: Options) -> SignalKind? {
+  claim before tasks.Exit.quit(_) {
+    any Editor.save_or_rescue(left, _) returned _ { not left.is_stranded() }
+  }
+
+  signal = run_until_stopped(edit editor, options)
+  editor.save_or_rescue(options.plan.path())
+  if signal is some(kind) and not editor.is_stranded() and not drawing.finish(time_to_stop) {
+    Signals.exit_with_signal(kind)
+    tasks.quit(kind.exit_code())
+  }
+
+  _ = drawing.finish()
+  signal
+}
+
+// Takes over the terminal, runs the editor, and then puts the terminal back. Returns the signal
+// that came, if one did.
 fn run_on_screen(edit editor: Editor, options: Options) -> SignalKind? {
-  // A grace period could run out before the work was saved.
+  // However the view ends, the work is then saved or rescued.
+  claim after Editor.run_view(_, _) returned _ { Editor.save_or_rescue called }
+
+  // At a signal, `full_screen` must neither cancel the save nor give it a time limit.
   (stopped_by, received) = with Signals = stopping.NoForcedExit {} {
-    terminal.full_screen(forever, screen => with ScreenIo = screen.io() {
-      run_until_stopped(edit editor, options)
-    })
+    terminal.full_screen(forever, screen => tasks.uncanceled(forever, () => {
+      with ScreenIo = screen.io(), drawing.Unwritten = drawing.Output {} {
+        tasks.cancel_when(() => edit_and_save(edit editor, options), drawing.write_output)
+      }
+    }))
   }
 
   stopped_by else received
 }
 
 fn edit_plan(edit editor: Editor, options: Options) -> u8 {
-  // However the screen ends, the work is then saved or rescued.
-  claim after run_on_screen(_, _) returned _ { Editor.save_or_rescue called }
-  claim after run_on_screen(_, _) failed _ { Editor.save_or_rescue called }
+  // However the screen ends, work that no file would take is then printed.
+  claim after Editor.save_or_rescue(left, _) returned _ {
+    not left.is_stranded() or Console.print(left.app.draft.plan.to_json()) called
+  }
 
   signal = run_on_screen(edit editor, options) catch e {
     editor.exit_code = io.report(1, "signs: can't use the terminal: {e}")
     none
   }
 
-  editor.save_or_rescue(options.plan.path()) catch failure { editor.exit_code = report(failure) }
+  editor.account_for_plan() catch failure { editor.exit_code = report(failure) }
 
   // If a signal stopped the program, it exits by that signal once main has returned. This starts a
   // grace period, so it comes last.

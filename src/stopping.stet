@@ -3,6 +3,7 @@ import screen_io { ScreenIo }
 import sockets
 import tasks
 import unix { SignalKind }
+import ./drawing
 import ./keyboard
 
 // Every signal that would end the program, and that it can catch.
@@ -31,11 +32,27 @@ pub NoForcedExit is Signals {
   }
 }
 
-// A screen whose view ends soon after it's canceled, however many keys are waiting.
+// A screen whose view ends soon after it's canceled, however many keys are waiting, and even if the
+// terminal has stopped taking output.
 pub data StoppableScreen {}
 
 pub StoppableScreen is ScreenIo {
-  forward size, palette, is_full_screen, hold, release, draw, write, wait_for_resize, suspend
+  forward size, palette, is_full_screen, hold, release, wait_for_resize
 
   fn read(self, max_bytes: Size) -> ScreenIo.read { keyboard.next_key(max_bytes) }
+
+  fn write(self, text: Str) { drawing.send(text) }
+
+  fn draw(self, text: Str) -> ScreenIo.draw {
+    if not drawing.finish() { return :canceled }
+
+    // Once it's sent it will be written, even if this is canceled.
+    drawing.send(text)
+    _ = drawing.finish()
+    :done
+  }
+
+  fn suspend(self) -> ScreenIo.suspend {
+    if drawing.finish() { ScreenIo.suspend() } else { :canceled }
+  }
 }
