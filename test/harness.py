@@ -6,7 +6,7 @@ import termios, time
 PROGRAM = os.environ["PROGRAM"]
 FIRST_FOLDER = os.getcwd()
 RESCUED = "unsaved-plans/1.json"
-LEFT = "\x1b[D"
+LEFT, UP = "\x1b[D", "\x1b[A"
 DECKS, LENGTH, BEAM = 18, 120, 12
 STEPS = {"fore": (1, 0), "starboard": (0, 1), "aft": (-1, 0), "port": (0, -1)}
 SIDES = {step: side for side, step in STEPS.items()}
@@ -129,17 +129,17 @@ class Editor:
         return self.process.returncode
 
 
-def new_liner():
+def new_liner(squares):
     """Moves to an empty folder, and saves the liner there."""
     os.chdir(tempfile.mkdtemp(dir=FIRST_FOLDER))
-    save_liner(build_liner())
+    save_liner(squares)
 
 
 @contextlib.contextmanager
 def unsaved_sickbay(has_second_copy):
     """Gives an editor of a new liner that has just shown Sickbay. If there's a second copy, that
     has saved Other first, and the editor says "Not saved"."""
-    new_liner()
+    new_liner(build_liner())
     with Editor() as editor:
         if has_second_copy:
             with Editor() as second:
