@@ -3,7 +3,8 @@ import extra/tui
 import server/scenarios {
   HostProcess, main_host, becomes_true, read_file, run_command, start_command, write_file,
 }
-import ./sketch { maze, tee }
+import ./screen { Desk }
+import ./sketch { maze, stairwell, tee }
 
 fn screen(process: HostProcess) -> Text {
   var pane = tui.Pane.new(80, 24, 0)
@@ -330,5 +331,65 @@ test "whatever signals come, and however slow the disk, what the screen has show
     expect deck_names(kept_in) == ["Deck 1", "Lido"]
     said = process.terminal_output() + process.stderr()
     expect said.contains("it's in unsaved-plans/1.json") == is_changed
+  })
+}
+
+// Keys that can begin an escape sequence, carry one on or end one, and some that edit the plan.
+table Key     | bytes: Str {
+  escape      | "\x1b"
+  deck_down   | "["
+  deck_up     | "]"
+  capital_o   | "O"
+  add_above   | "A"
+  add_below   | "B"
+  destination | "d"
+  two         | "2"
+  space       | " "
+  enter       | "\r"
+  left        | "\x1b[D"
+}
+
+// Each key, and whether Esc is typed before it.
+type Typing = List<(Bool, Key)> where it.size <= 20
+
+test "keys that are typed separately do the same while the editor is held up" (typing: Typing)
+    with scenarios {
+  var keys = List<Key>()
+  for (follows_escape, key) in typing {
+    if follows_escape { keys.push(:escape) }
+    keys.push(key)
+  }
+
+  // The last keys leave a mark that shows where the cursor is, and whether it's drawing.
+  keys.extend([:enter, :left, :destination, :two, :enter, :escape])
+  var caught_up = Desk.new(Ship.new())
+  _ = caught_up.press("ALido\r ")
+  for key in keys { _ = caught_up.press(key.bytes) }
+
+  scenarios.run(main, autostart: false, () => {
+    process = start("ship.json")
+    scenarios.set_disk_fault(:stalled("ship.json"))
+    process.type_text("ALido\r ")
+    scenarios.wait(1s)
+    for key in keys {
+      process.type_text(key.bytes)
+      scenarios.wait(100ms)
+    }
+
+    scenarios.set_disk_fault(:ok)
+    process.type_text("q")
+    expect process.wait_for_exit(1h) == 0
+    expect read_file("ship.json") == caught_up.state.draft.plan.to_json()
+  })
+}
+
+test "Alt with a key counts as Esc and then that key" with scenarios {
+  (key, expected) = each(("[", "Main (1 of 3)"), ("]", "Top (3 of 3)"), ("O", "Upper (2 of 3)"))
+  scenarios.run(main, autostart: false, () => {
+    write_file("ship.json", stairwell().to_json())
+    process = start("ship.json")
+    press(process, "] ", "Drawing")
+    press(process, "\x1b{key}", "Space draw")
+    expect becomes_true(1s, () => screen(process).contains(expected))
   })
 }
