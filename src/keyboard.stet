@@ -1,4 +1,5 @@
 // Reads keys as they're typed, and keeps them until the editor is ready for them.
+import cores
 import screen_io { ScreenIo }
 import tasks
 import extra/term_ui as ui
@@ -12,7 +13,7 @@ const escape = "\x1b[27u"
 // Each key or paste that's waiting, as the bytes that stand for it.
 pub data Backlog { keys: Deque<List<u8>> = Deque() }
 
-pub shared port Waiting = Backlog { add, next }
+pub locked port Waiting = Backlog { add, next }
 
 fn Backlog.add(edit self, key: [u8]) { @keys.push_back(copy key) }
 
@@ -32,7 +33,14 @@ pub fn next_key(max_bytes: Size) -> ScreenIo.read {
 }
 
 // Returns when the terminal closes or the task is canceled.
+//
+// Only the pauses between them tell Esc, [ and A from ↑. So keys are read on a core of their own,
+// which no edit or save can hold up.
 pub fn listen() {
+  cores.each(2, core => if core == 1 { read_keys() })
+}
+
+fn read_keys() {
   var parser = tui.InputParser.new(ui.Options {}.max_paste_bytes)
   loop {
     match tasks.limit_waits(parser.next_timeout() else forever, () => Stdin.read(4096)) {
@@ -44,6 +52,11 @@ pub fn listen() {
     while parser.next_without_alt() is some(event) {
       match event {
         :key(:escape, :plain) => Waiting.add(escape)
+        // The parser takes Esc and a quick [ or O for one key, if nothing that follows ends it.
+        :key(:char(char), :alt) => {
+          Waiting.add(escape)
+          Waiting.add("{char}")
+        }
         :key(_, _) => Waiting.add(parser.last_bytes())
         :paste(text) => Waiting.add("\x1b[200~{text}\x1b[201~")
         :mouse(_) | :focus_gained | :focus_lost | :answer(_, _) | :unknown(_) => {}
