@@ -4,7 +4,8 @@ import ./model
 import ./sample { draw, ferry }
 import ./screen { after, render, screen_after }
 import ./ship { Ship, Spot }
-import ./sketch { at, crossroads, empty_ship, tee }
+import ./sketch { at, crossroads, empty_ship, shop_tee, tee }
+import ./wording
 
 test "arrows and letters move the cursor, and brackets change deck" {
   expect after(ferry(), "\x1b[C\x1b[C\x1b[B\x1b[Dljk]").0.cursor == at(3, 3, 1)
@@ -132,6 +133,48 @@ test "a name that a group and a destination would share is refused, with the rea
 test "a destination keeps its group when it's renamed or moved" {
   expect screen_after(tee(2), "{to_cafe}kd{clear_name}Diner\r").contains("● Diner, in Food")
   expect screen_after(tee(2), "{to_cafe}xjjjd{clear_name}Cafe\r").contains("● Cafe, in Food")
+}
+
+// All that's exported after the first sign's heading, with a slash between the lines.
+fn exported(state: App) -> Text {
+  schedule = wording.schedule(state.draft.plan.value, state.draft.survey.value)
+  lines = schedule.cut_text("holds 4 lines:").1 else panic("there's a sign")
+  lines.lines().map(line => line.trim()).filter(line => line != "").join(" / ")
+}
+
+fn rename(name: Str) -> Text { "d{clear_name}{name}\r" }
+
+test "a destination with two doors keeps its importance and group as each is renamed" {
+  plan = plan_after(shop_tee(), "{rename("Muster A")}iigSafety\rldMuster A\r")
+  (first, screen) = after(plan, rename("Muster 1"))
+  expect screen.contains("Muster 1 is vital, in Safety.")
+  expect exported(first).starts_with("← Bar / → Gym / ↓ Muster A / ↓ Muster 1 / Group")
+
+  both = "{rename("Muster 1")}l{rename("Muster 1")}"
+  expect exported(after(plan, both).0)
+    == "← Bar / → Gym / ↓ Muster 1 / Group Safety: / Muster 1 (Main)"
+  expect exported(after(plan, "{both}uu").0).starts_with("← Bar / → Gym / ↓ Muster A / Group")
+  expect plan_after(plan, "{both}uu") == plan
+}
+
+test "a name that was once busy is vital when it's typed over a vital destination" {
+  (state, screen) = after(shop_tee(), "{rename("Muster A")}iillki{rename("Pub")}jhh{rename("Bar")}")
+  expect screen.contains("Bar is vital, in no group.")
+  expect exported(state) == "← Pub / → Gym / ↓ Bar"
+}
+
+test "an old name gets its old group back only on a square that has no destination" {
+  renamed = "gFood\r{rename("Pub")}g{clear_name}Drinks\r{rename("Shop")}"
+  expect screen_after(shop_tee(), renamed).contains("Shop is normal, in Drinks.")
+  moved = "{renamed}ii{rename("")}ldShop\r"
+  expect screen_after(shop_tee(), moved).contains("● Shop (vital), in Drinks")
+  expect screen_after(shop_tee(), "{moved}{rename("")}lk{rename("Shop")}")
+    .contains("Shop is vital, in no group.")
+}
+
+test "a rename isn't refused for the sake of an old group that the name is leaving" {
+  keys = "gFood\r{rename("")}ldFood\rlk{rename("Shop")}"
+  expect screen_after(shop_tee(), keys).contains("Shop is normal, in no group.")
 }
 
 test "decks are added, renamed and removed" {
