@@ -30,14 +30,15 @@ test "importance stays with its name, and passes to another only at a rename" (
     earlier = state.draft.plan.value
     state.touch(touch)
     later = state.draft.plan.value
-    gone = names_on(earlier).difference(names_on(later)).keys()
     come = names_on(later).difference(names_on(earlier))
     for place in Place.all {
       name = place.name
       if touch is :cycle(_) and state.square().destination == Name(name) { continue }
 
       var expected = earlier.importance_of(name)
-      if expected is :normal and come.has(name) and gone is [former] {
+      if come.has(name)
+          and earlier.square(state.cursor).destination is some(former)
+          and earlier.importance_of(former).weight > expected.weight {
         expected = earlier.importance_of(former)
       }
 
@@ -49,6 +50,16 @@ test "importance stays with its name, and passes to another only at a rename" (
 // Groups are named from the same few places as destinations, so that the names often clash.
 type Regrouping = touch(Touch) | group(Three, Place?)
 
+fn App.regroup(edit self, step: Regrouping) {
+  match step {
+    :touch(touch) => @touch(touch)
+    :group(x, group) => {
+      (@cursor, @typed_name) = (at(i32(x), 0), group?.name else "")
+      @accept_name(:group)
+    }
+  }
+}
+
 // What a row of three squares should hold, by the words of NOTES.md.
 data Row { doors: List<Place?>, groups: Map<Place, Place> = Map() }
 
@@ -57,13 +68,9 @@ fn Row.after(self, step: Regrouping) -> Row {
   match step {
     :touch(:name(x, place)) => {
       next.doors[x] = place
-      if place is some(given)
-          and not @doors.has(place)
-          and not @groups.has(given)
-          and @doors[x] is some(former)
-          and not next.doors.has(former)
-          and @groups.get(former) is some(group) {
-        next.groups[given] = group
+      if place is some(given) and not @doors.has(place) and @doors[x] is some(former) {
+        _ = next.groups.swap_remove(given)
+        if @groups.get(former) is some(group) { next.groups[given] = group }
       }
     }
     :touch(:erase(x)) => next.doors[x] = none
@@ -82,14 +89,7 @@ test "a group stays with its name, passes on at a rename, and never shares a nam
 ) {
   var state = App.new(Ship.new()), row = Row { doors: [none, none, none] }
   for step in [:touch(:name(0, :bar)), :touch(:name(1, :gym)), :group(0, :theatre)] + steps {
-    match step {
-      :touch(touch) => state.touch(touch)
-      :group(x, group) => {
-        (state.cursor, state.typed_name) = (at(i32(x), 0), group?.name else "")
-        state.accept_name(:group)
-      }
-    }
-
+    state.regroup(step)
     row = row.after(step)
     for x, place in row.doors {
       expect state.draft.plan.square(at(i32(x), 0)).destination == place.map(it => Name(it.name))
@@ -97,6 +97,39 @@ test "a group stays with its name, passes on at a rename, and never shares a nam
 
     for place in Place.all {
       expect state.draft.plan.group_of(place.name) == row.groups.get(place).map(it => Name(it.name))
+    }
+  }
+}
+
+test "a new name never makes a door less important or changes its group, and one undo takes it back" (
+  steps: List<Regrouping>,
+) {
+  var state = App.new(Ship.new())
+  for touch in [Touch.name(0, :bar), :cycle(0), :name(1, :bar), :name(2, :gym)] {
+    state.touch(touch)
+  }
+
+  for step in steps { state.regroup(step) }
+
+  earlier = state.draft.plan.value
+  for x in 0..3 {
+    former = earlier.square(at(i32(x), 0)).destination else continue
+    for place in Place.all.filter(place => not names_on(earlier).has(place.name)) {
+      var renamed = copy state
+      renamed.touch(:name(x, place))
+      later = renamed.draft.plan.value
+      door = renamed.square().destination else panic("it's still a door")
+      expect later.importance_of(door).weight >= earlier.importance_of(former).weight
+      expect later.group_of(door) == earlier.group_of(former)
+      if door == former {
+        expect later == earlier and renamed.notice.contains("can't both be called {place.name}")
+        continue
+      }
+
+      group = later.group_of(door) else "no group"
+      expect renamed.notice == "{door} is {later.importance_of(door).name}, in {group}."
+      renamed.undo()
+      expect renamed.draft.plan.value == earlier
     }
   }
 }
