@@ -20,6 +20,7 @@
 9. No group has the same name as a destination. An edit that would give it one is refused.
 10. Leaving off idle lines changes no walk's route or guesses.
 11. A ↓ line that a walk follows, or that's for a vital destination, stays on its sign.
+12. Typing a new name over a door never makes that door less important, or changes its group.
 
 ## Other rules
 The owner has decided these:
@@ -84,8 +85,10 @@ The rest:
 - Squares with the same destination name, whatever its case, are one destination. The nearest will do.
 - A walk counts 1 for a normal destination, 3 for a busy one and 10 for a vital one. It counts along
   its whole route, even after a guess. Importance stays with the name if the destination is moved.
-- A name that isn't on the plan, typed over a destination's only door, renames that destination. It
-  takes over the importance, unless it's busy or vital already, and the group, unless it has one.
+- A name that isn't on the plan, typed over any door of a destination, takes that destination's group,
+  or none if it has none. It takes the higher of that destination's importance and any that the name
+  had before. The screen then says what it has, and one undo takes it all back. A name that's on the
+  plan already, or that's typed on a square with no destination, keeps its own.
 - Lines that no choice needs go to walks that pass the sign, and then to what isn't behind the reader,
   what's important and what's near. Remaining ties go by name.
 - A sign holds 1 to 9 lines. A new one holds 4, or as many as were last chosen. A square has at most

@@ -160,32 +160,39 @@ pub fn App.accept_name(edit self, subject: Subject) {
   if is_accepted { @mode = :editing }
 }
 
-// A new name on a destination's only door renames it. It then keeps its importance and its group,
-// unless the new name has its own, as it may while it's off the plan to be moved.
 fn App.name_destination(edit self, name: Name?) -> Bool {
-  var changes: List<Change> = [:set_destination(@cursor, name)]
-  if name is some(given) and @square().destination is some(former) {
-    importance = @draft.plan.importance_of(former)
-    is_renamed = @door_count(former) == 1 and @door_count(given) == 0
-    if is_renamed and importance is not :normal and @draft.plan.importance_of(given) is :normal {
-      changes.push(:set_importance(given, importance))
-    }
-
-    group = @draft.plan.group_of(former)
-    if is_renamed and group is not none and @draft.plan.group_of(given) is none {
-      changes.push(:set_group(given, group))
-    }
+  if name is some(given) and not @is_on_plan(given) and @square().destination is some(former) {
+    return @rename_door(former, given)
   }
 
-  @revise(changes)
+  @revise([:set_destination(@cursor, name)])
 }
 
-fn App.door_count(self, name: Name) -> Size {
-  named = @draft.survey.signage.chart.destinations.first_where(destination => {
+// The door keeps its group and at least its importance. The name may be more important than that,
+// as when it's off the plan to be moved.
+fn App.rename_door(edit self, former: Name, given: Name) -> Bool {
+  // The name leaves its old group first, since bringing that back to the plan could be refused.
+  group = @draft.plan.group_of(former)
+  var changes: List<Change> = [
+    :set_group(given, none),
+    :set_destination(@cursor, given),
+    :set_group(given, group),
+  ]
+
+  importance = @draft.plan.importance_of(former)
+  if importance.weight > @draft.plan.importance_of(given).weight {
+    changes.push(:set_importance(given, importance))
+  }
+
+  if not @revise(changes) { return false }
+  @notice = "{given} is {@draft.plan.importance_of(given).name}, in {group else "no group"}."
+  true
+}
+
+fn App.is_on_plan(self, name: Name) -> Bool {
+  @draft.survey.signage.chart.destinations.any(destination => {
     unicode.name_key(destination.name) == unicode.name_key(name)
   })
-
-  named?.doors.size else 0
 }
 
 // The destination at the cursor. If there's none, the notice says so.

@@ -97,9 +97,11 @@ test "a vital destination that's moved onto a busy one's square stays vital" {
     .contains("● Bar (vital)")
 }
 
-test "two destinations that swap squares each keep their importance" {
-  plan = plan_after(crossroads(), "llkiijlld{clear_name}Bar\rhhkd{clear_name}Gym\r")
+test "two destinations that swap squares keep their importance, if the door is cleared first" {
+  half_swapped = "llkiijlld{clear_name}Bar\rhhk"
+  plan = plan_after(crossroads(), "{half_swapped}d{clear_name}\rdGym\r")
   expect plan.importance_of("Bar") == :vital and plan.importance_of("Gym") == :normal
+  expect screen_after(crossroads(), "{half_swapped}d{clear_name}Gym\r").contains("Gym is vital")
 }
 
 // These keys go from the T's start to the Cafe.
@@ -132,7 +134,8 @@ test "a name that a group and a destination would share is refused, with the rea
 
 test "a destination keeps its group when it's renamed or moved" {
   expect screen_after(tee(2), "{to_cafe}kd{clear_name}Diner\r").contains("● Diner, in Food")
-  expect screen_after(tee(2), "{to_cafe}xjjjd{clear_name}Cafe\r").contains("● Cafe, in Food")
+  expect screen_after(tee(2), "{to_cafe}xjjjd{clear_name}\rdCafe\r").contains("● Cafe, in Food")
+  expect screen_after(tee(2), "{to_cafe}xjjjd{clear_name}Cafe\r").contains("● Cafe, in Sport")
 }
 
 // All that's exported after the first sign's heading, with a slash between the lines.
