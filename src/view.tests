@@ -180,6 +180,25 @@ test "a rename isn't refused for the sake of an old group that the name is leavi
   expect screen_after(shop_tee(), keys).contains("Shop is normal, in no group.")
 }
 
+test "a name that can't be seen is refused, and the question stays open" {
+  (key, name) = each(("d", "\u{200b}"), ("g", "\u{200b} \u{2060}"), ("R", "\u{200b} \u{2060}"))
+  (state, screen) = after(shop_tee(), "llk{key}{clear_name}{name}\r")
+  expect screen.contains("A name needs something that can be seen")
+    and state.mode is :asking_name(_)
+  expect state.draft.plan.value == shop_tee() and exported(state) == "← Bar / → Gym"
+}
+
+test "a name may have a combining accent" {
+  expect exported(after(shop_tee(), "llk{rename("Cafe\u{301}")}").0) == "← Cafe\u{301} / → Gym"
+}
+
+test "a saved plan that has an invisible name opens, and that can be typed over" {
+  plan = Ship.from_json(shop_tee().to_json().replace("Bar", "\u{200b}"))
+  expect exported(App.new(plan)) == "← \u{200b} / → Gym"
+  expect exported(after(plan, "llkd{each(clear_name, "")}Bar\r").0) == "← Bar / → Gym"
+  expect plan_after(plan, "llkd\r") == plan
+}
+
 test "decks are added, renamed and removed" {
   plan = plan_after(Ship.new(), "ALido\rBMain\r[R{clear_name}Hold\r")
   expect plan.decks.map(deck => deck.name) == ["Hold", "Main", "Lido"]
