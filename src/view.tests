@@ -188,6 +188,44 @@ test "a name that can't be seen is refused, and the question stays open" {
   expect state.draft.plan.value == shop_tee() and exported(state) == "← Bar / → Gym"
 }
 
+table Glyph          | typed: Str  | can_be_seen: Bool {
+  space              | " "         | false
+  no_break_space     | "\u{a0}"    | false
+  wide_space         | "\u{3000}"  | false
+  zero_width_space   | "\u{200b}"  | false
+  joiner             | "\u{200d}"  | false
+  word_joiner        | "\u{2060}"  | false
+  byte_order_mark    | "\u{feff}"  | false
+  soft_hyphen        | "\u{ad}"    | false
+  accent             | "\u{301}"   | false
+  variation_selector | "\u{fe0f}"  | false
+  tag                | "\u{e0041}" | false
+  hangul_filler      | "\u{3164}"  | false
+  braille_blank      | "\u{2800}"  | false
+  letter             | "e"         | true
+  dot                | "."         | true
+  ideograph          | "厕"        | true
+}
+
+type Glyphs = List<Glyph> where it.size <= 5
+
+test "each question takes a name if it can be seen, and only ordinary spaces for a blank" (
+  glyphs: Glyphs,
+) {
+  question = "llk{each("d", "g", "o", "R", "A", "B")}{clear_name}"
+  (state, screen) = after(tee(2), "{question}{glyphs.map(glyph => glyph.typed).join("")}\r")
+  if glyphs.any(glyph => glyph.can_be_seen) {
+    expect state.draft.plan.value != tee(2) or state.mode is :asking_side(:start(_))
+  } else if glyphs.all(glyph => glyph is :space) {
+    blank = after(tee(2), "{question}\r").0
+    expect state.draft.plan.value == blank.draft.plan.value and state.notice == blank.notice
+    expect not screen.contains("can be seen")
+  } else {
+    expect state.draft.plan.value == tee(2) and state.mode is :asking_name(_)
+    expect screen.contains("A name needs something that can be seen")
+  }
+}
+
 test "a name may have a combining accent" {
   expect exported(after(shop_tee(), "llk{rename("Cafe\u{301}")}").0) == "← Cafe\u{301} / → Gym"
 }
