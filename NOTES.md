@@ -93,6 +93,9 @@ The rest:
   what's important and what's near. Remaining ties go by name.
 - A sign holds 1 to 9 lines. A new one holds 4, or as many as were last chosen. A square has at most
   one sign facing each way, and a name takes one line however long it is, though the panel may wrap it.
+- A name is refused if it has only spaces and characters of no width. Those include the ones that
+  Unicode says to leave undrawn, such as a soft hyphen, and the braille blank. A saved plan may still
+  have such a name. Its question looks empty, and what's typed there replaces it.
 - No two decks have the same name. A deck that's added between two others takes their stairs through.
 - Undo goes back to when the program was started.
 - An export replaces its file without asking, unless that file is the plan or reads as another one.

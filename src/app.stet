@@ -40,6 +40,8 @@ pub type App {
   pub viewport: Viewport = Viewport {},
   pub chosen_walk: Size = 0,
   pub typed_name: Text = "",
+  // What `typed_name` was when its question opened.
+  offered_name: Text = "",
   // Why the plan couldn't be saved. This is shown until it has been.
   pub save_failure: Text? = none,
   // The view sets this, and main does the export.
@@ -127,13 +129,21 @@ pub fn App.ask_name(edit self, subject: Subject) {
     :new_deck(_) => ""
   }
 
+  @offered_name = @typed_name
   @mode = :asking_name(subject)
 }
 
 // A blank name removes a destination or a start, or takes a destination out of its group. If the
 // name is refused, the question stays open.
 pub fn App.accept_name(edit self, subject: Subject) {
-  typed = unicode.trim(@typed_name)
+  if not @typed_name.trim().is_empty() and not deck.is_visible(@typed_name) {
+    @notice = "A name needs something that can be seen, and that one is invisible."
+    return
+  }
+
+  // Whoever types over an invisible name can't see that there's anything to clear first.
+  unseen = if deck.is_visible(@offered_name) { "" } else { @offered_name[..] }
+  typed = unicode.trim(@typed_name.trim_prefix(unseen))
   name = Name.of(typed)
   if name is none and not typed.is_empty() {
     @notice = "A name can't have control characters in it."
