@@ -1,11 +1,11 @@
 # Notes
 
 ## Open questions about the spec
-- **May an idle line go, if its group's line would then send its readers the wrong way?** We say no,
-  though the ticket makes no exception. With Kiosk in Food, "← Food / → Sport / ↓ Kiosk" keeps its
-  last line. Without it, "← Food" would stand for Kiosk, against rule 4. It stays even if ← is just as
-  short a way, since a group's line may only stand for what would have had the same arrow. To be rid
-  of it, take the destination out of its group.
+- **Is a no-break or a wide space an "ordinary" one?** We say no. A name that has only those is refused
+  as invisible, rather than taken for a blank that removes a destination.
+- **May a crash lose work?** Rule 13 allows only SIGKILL and a power cut. But the program can't catch
+  the signals that stand for a crash, such as SIGSEGV and SIGABRT, or go on once memory runs out. We
+  count those with SIGKILL.
 
 ## Rules that must always hold
 1. An arrow is right for someone who stands facing the sign.
@@ -21,6 +21,7 @@
 10. Leaving off idle lines changes no walk's route or guesses.
 11. A ↓ line that a walk follows, or that's for a vital destination, stays on its sign.
 12. Typing a new name over a door never makes that door less important, or changes its group.
+13. Within the limits below, only SIGKILL or a power cut loses an edit that the screen has shown.
 
 ## Other rules
 The owner has decided these:
@@ -37,7 +38,13 @@ The owner has decided these:
 - Plans aren't edited by hand. One that is has to name each destination under `importance` or
   `groups` in lower case, or that entry is ignored.
 - These limits are acceptable: thousands of destinations are slow to edit, the panel doesn't scroll,
-  `X` removes a deck without asking, and `--print` ignores `--export`.
+  `X` removes a deck without asking, and `--print` ignores `--export`. So are these:
+  - With nowhere to rescue to and no terminal left to print on, unsaved work is lost.
+  - An export replaces a file that no longer reads as a plan.
+  - A short panel may cut a sign's lines, and two signs may hide stairs on the map.
+  - Drawing on the liner may lag behind a held key.
+- An idle line stays if its group's line would otherwise stand for it with another arrow, even if
+  that way is just as short. With Kiosk in Food, "← Food / → Sport / ↓ Kiosk" keeps its last line.
 - A group holds its name only while one of its destinations is on the plan. Otherwise a destination
   may take it, and while one has it, putting one of the group's destinations back is refused.
 - A destination that joins a group takes its spelling. So that can only be changed from the group's
@@ -67,7 +74,7 @@ Idle lines:
 - A line is *idle* if it names a destination that isn't vital, its arrow is ↓, along a corridor or to
   stairs, and no walk to that destination comes face to face with the sign. A walk that sets out
   facing the sign counts, whether or not it has a choice there. A group's line is never idle.
-- A sign is filled first, and then its idle lines are left off, except as the open question says.
+- A sign is filled first, and then its idle lines are left off, but for those that stay, as above.
   Nothing takes their place, so it may have room to spare, or be blank. It still holds as many lines.
 
 The rest:
@@ -104,3 +111,6 @@ The rest:
   to save, but any other program's write is only looked for just before each save.
 - If the plan can't be saved when the program ends, it goes to `unsaved-plans/N.json` in the working
   folder, or failing that is printed. The exit code is then 1, unless a signal ended the program.
+- The last save is never cut short, so the program waits as long as the disk or another copy's save
+  takes. After a signal, it waits only about 5 s for a terminal that has stopped taking output, unless
+  it has a plan to print there. It may then end without saying where a rescued plan went.

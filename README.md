@@ -43,6 +43,11 @@ The plan is saved as you work. `?` lists the keys and explains the map.
 A sign faces its readers: one that faces aft is read by people who are walking forward, and the map
 shows it as `◄`, on the side that they come from. On a sign, ↑ is ahead and ↓ is behind you.
 
+To rename a destination, type the new name over each of its doors. A name that isn't on the plan
+takes that destination's group, and its importance unless the name had a higher one before. The
+program can't tell that from a move. So to move a destination onto another's door, remove the other
+first, with `d`, Ctrl-U and Enter. A name that has nothing visible in it is refused.
+
 When a sign is too small to name all that's needed, it uses groups: "← Food" stands for everything
 in Food that the sign doesn't name. "↑ Food (by stairs)" means that each goes to their destination's
 own deck. The export then ends with a directory, which gives each destination's group and decks.
@@ -51,6 +56,22 @@ Once a sign is filled, its idle lines are left off. A line is idle if it names a
 ↓, no walk to that destination comes face to face with the sign, and the destination isn't vital.
 Nothing takes its place, so a sign may have room to spare, or be blank. An idle line stays only
 where its group's line would otherwise stand for it, as in "← Food / ↓ Kiosk" with Kiosk in Food.
+
+### Typing ahead, and getting out
+
+On a large ship the screen may lag behind your keys, but they do the same as if you'd waited. One
+limit is left. A terminal sends an arrow as Esc, `[` and a letter, so only a pause tells them apart.
+If Esc, then `[`, `]`, `O`, `P` or `_`, and then a third key each arrive within 0.05 s of the one
+before, they may be taken for an arrow, or be ignored along with the keys that closely follow. That
+can happen over a connection that stalls, or when a script sends the keys.
+
+Alt with a key counts as Esc and then that key, so it closes a question. The exceptions are keys
+such as the arrows, which most terminals send with Alt as keys of their own.
+
+`q` and Ctrl-C wait their turn behind your other keys. Closing the terminal, or a signal such as
+SIGTERM, drops the keys that are waiting. Either way, and however many more Ctrl-Cs or signals come,
+all that the screen has shown is saved first. If it can't be, it's rescued to `unsaved-plans/`, or
+else printed, and the program says which.
 
 ## What's proved, and what's tested
 
@@ -87,10 +108,9 @@ strays from a shortest walk. It's proved that only true distances pass. That eve
 checks is only tested.
 
 Proved of saving:
-- Once the editor's screen has closed, any unsaved changes are saved, or else rescued to
-  `unsaved-plans/`, or else printed. That doesn't cover a kill, a power cut or a crash outside the
-  screen. Nor does it cover closing the terminal, or a signal, while a large ship is still catching
-  up with your keys. The program then stops after 5 s, and unsaved work can be lost (see REVIEWS.md).
+- Once the editor stops taking keys, any unsaved changes are saved, or else rescued to
+  `unsaved-plans/`, or else printed, if the program isn't ended meanwhile. That the editor does stop
+  at a signal or a closed terminal, and that no signal ends the program too soon, are only tested.
 - Only a save, a rescue and an export write files. A save first checks that the file still holds
   what was last read or written. A rescue only makes a new file. An export first checks that its file
   isn't the open plan. That it also leaves other ships' plans alone is only tested.
@@ -114,5 +134,10 @@ Only tested, against a plain model on generated ships and by examples:
 
 Also only tested:
 - What each edit, undo and redo does to the plan, and that no group gets a destination's name.
+- That a new name never makes a door less important or changes its group, and that an invisible name
+  is refused.
+- That keys do the same when they're typed ahead of the screen.
 - That a saved plan reads back, and that it's saved as you work, with a full disk, a power cut,
   signals, and several copies of the program saving one file at the same moment.
+- That what the screen has shown is kept with many keys waiting, a slow disk, a stalled terminal or
+  repeated signals, and that the program says where a rescued plan went.

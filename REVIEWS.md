@@ -1,5 +1,7 @@
 # Reviews
 
+The three bugs below have since been fixed, and NOTES.md and README.md have the owner's decisions.
+
 ## 2027-01-09, second review, of f3d01d3
 The code is as the review below found it, so its bug is still open. This one looked at the other ways
 of ending the program, at keys typed ahead, and at long sessions. Two more bugs were found, and the
