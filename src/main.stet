@@ -34,6 +34,9 @@ Options is cli.Cli { plan as "PLAN" }
 
 // How long a stalled terminal is waited for after a signal, once the plan is in a file.
 const time_to_stop = 5s
+
+// How long the terminal gets to show where the plan is, before Ctrl-C can clear that again.
+const time_to_show = 100ms
 const save_delay = 500ms
 
 // With the mouse off, a sign's wording can be selected and copied.
@@ -149,8 +152,6 @@ fn Editor.account_for_plan(self) {
     }
   }
 
-  // In its normal mode, a terminal throws away the output that it hasn't shown at each Ctrl-C.
-  _ = Terminal.set_input_mode(:no_echo)
   Console.print(@app.draft.plan.to_json())
   fail Failure { message: "can't save the plan, so it's printed above: {reason}" }
 }
@@ -250,12 +251,18 @@ fn edit_plan(edit editor: Editor, options: Options) -> u8 {
     not left.is_stranded() or Console.print(left.app.draft.plan.to_json()) called
   }
 
+  // In its normal mode, a terminal throws away the output that it hasn't shown at each Ctrl-C. So
+  // the screen closes into this mode, which lasts until the program ends.
+  _ = Terminal.set_input_mode(:no_echo)
   signal = run_on_screen(edit editor, options) catch e {
     editor.exit_code = io.report(1, "signs: can't use the terminal: {e}")
     none
   }
 
-  editor.account_for_plan() catch failure { editor.exit_code = report(failure) }
+  editor.account_for_plan() catch failure {
+    editor.exit_code = report(failure)
+    _ = tasks.sleep(time_to_show)
+  }
 
   // If a signal stopped the program, it exits by that signal once main has returned. This starts a
   // grace period, so it comes last.
