@@ -4,7 +4,7 @@ import server/scenarios {
   HostProcess, main_host, becomes_true, read_file, run_command, start_command, write_file,
 }
 import ./screen { Desk }
-import ./sketch { maze, stairwell, tee }
+import ./sketch { maze, shop_tee, stairwell, tee }
 
 fn screen(process: HostProcess) -> Text {
   var pane = tui.Pane.new(80, 24, 0)
@@ -180,6 +180,25 @@ test "a plan that can't be saved is rescued however the program ends" with scena
   })
 }
 
+test "a plan whose folder has gone is rescued, and isn't printed" with scenarios {
+  scenarios.run(main, autostart: false, () => {
+    write_file("plans/ship.json", shop_tee().to_json())
+    process = start("plans/ship.json")
+    main_host().edit_disk(disk => {
+      _ = (disk.files.swap_remove("plans/ship.json"), disk.folders.swap_remove("plans"))
+    })
+
+    write_file("plans", "")
+    press(process, "d\x15Sickbay\r", "Not saved")
+    expect not screen(process).contains("another program")
+    process.type_text("q")
+    expect process.wait_for_exit(10s) == 1
+    expect read_file("unsaved-plans/1.json") == shop_tee().to_json().replace("Shop", "Sickbay")
+    said = process.terminal_output() + process.stderr()
+    expect said.contains("it's in unsaved-plans/1.json") and not said.contains(`"decks"`)
+  })
+}
+
 test "a plan that can't be read isn't taken for a new one" with scenarios {
   scenarios.run(main, autostart: false, () => {
     write_file("ship.json", sample.ferry().to_json())
@@ -298,6 +317,17 @@ test "an export replaces any file but a plan, whoever has that open" (
 test "--print doesn't make a plan that's missing" with scenarios {
   scenarios.run(main, autostart: false, () => {
     expect run_command("ship.json --print").exit_code == 1 and read_file("ship.json") is none
+  })
+}
+
+test "--print makes the sample that it's asked for, and ignores --export" with scenarios {
+  scenarios.run(main, autostart: false, () => {
+    first = run_command("ferry.json --sample --print")
+    expect first.exit_code == 0 and read_file("ferry.json") == sample.ferry().to_json()
+    expect first.stdout.lines()[0]
+      == "6 signs. 3 of 19 walks guided all the way, guessing at 6 junctions."
+    expect run_command("ferry.json --print --export out.txt") == first
+    expect read_file("out.txt") is none
   })
 }
 

@@ -4,13 +4,21 @@ import ./model
 import ./sample { draw, ferry }
 import ./screen { after, render, screen_after }
 import ./ship { Ship, Spot }
-import ./sketch { at, crossroads, empty_ship, shop_tee, tee }
+import ./sketch { at, crossroads, empty_ship, shop_tee, stairwell, tee }
 import ./wording
 
 test "arrows and letters move the cursor, and brackets change deck" {
   expect after(ferry(), "\x1b[C\x1b[C\x1b[B\x1b[Dljk]").0.cursor == at(3, 3, 1)
   expect screen_after(ferry(), "]]]").contains("This is the top deck.")
   expect not screen_after(ferry(), "]]]l").contains("This is the top deck.")
+}
+
+test "Page Up and Page Down change deck too" {
+  (up, down) = ("\x1b[5~", "\x1b[6~")
+  expect screen_after(stairwell(), up).contains("Upper (2 of 3)")
+  expect screen_after(stairwell(), up.repeat(2)).contains("Top (3 of 3)")
+  expect screen_after(stairwell(), up.repeat(3)).contains("This is the top deck.")
+  expect screen_after(stairwell(), up.repeat(3) + down).contains("Upper (2 of 3)")
 }
 
 test "the map scrolls to follow the cursor" {
@@ -70,6 +78,13 @@ test "undo takes the cursor to what it puts back" {
   expect plan_after(crossroads(), "llxuU") == plan_after(crossroads(), "llx")
 }
 
+test "there's nothing to undo or redo at first, and Delete is an erase that can be undone" {
+  expect screen_after(shop_tee(), "u").contains("There's nothing to undo.")
+  expect screen_after(shop_tee(), "uU").contains("There's nothing to redo.")
+  expect screen_after(shop_tee(), "uUllk\x1b[3~").contains("1 of 1 walk guided all the way")
+  expect screen_after(shop_tee(), "uUllk\x1b[3~u").contains("2 of 2 walks guided all the way")
+}
+
 const clear_name = "\x15"
 
 test "a destination and a start are named, and a blank name removes them" {
@@ -79,6 +94,12 @@ test "a destination and a start are named, and a blank name removes them" {
   expect screen_after(state.draft.plan.value, "").contains("○ Gangway, looking forward")
   expect screen_after(state.draft.plan.value, "o{clear_name}\r").contains("No walks yet")
   expect screen_after(state.draft.plan.value, "lld{clear_name}\r").contains("No walks yet")
+}
+
+test "a new start is offered the name of the destination that's there" {
+  expect after(shop_tee(), "llko").0.typed_name == "Bar"
+  expect screen_after(shop_tee(), "llko\r\r")
+    .contains("2 of 4 walks guided all the way, guessing at 1 junction")
 }
 
 test "naming a place doesn't stop the corridor that's being drawn, but Esc does" {
@@ -186,6 +207,15 @@ test "a name that can't be seen is refused, and the question stays open" {
   expect screen.contains("A name needs something that can be seen")
     and state.mode is :asking_name(_)
   expect state.draft.plan.value == shop_tee() and exported(state) == "← Bar / → Gym"
+}
+
+test "a name with a control character is refused, and any spaces at its ends are dropped" {
+  refused = "llk{rename("A\u{202e}B")}"
+  (state, screen) = after(shop_tee(), refused)
+  expect screen.contains("A name can't have control characters in it.")
+  expect state.mode is :asking_name(_) and state.draft.plan.value == shop_tee()
+  expect screen_after(shop_tee(), "{refused}{clear_name}\u{a0}Pub\u{3000}\r")
+    .contains("Pub is normal, in no group.")
 }
 
 table Glyph          | typed: Str  | can_be_seen: Bool {
