@@ -62,31 +62,34 @@ def read_plan(path):
 def attach_terminal():
     """Runs in the child, and sets it up as a shell would."""
     fcntl.ioctl(0, termios.TIOCSCTTY, 0)
-    for kind in [signal.SIGINT, signal.SIGQUIT, signal.SIGHUP]:
+    for kind in [signal.SIGINT, signal.SIGQUIT, signal.SIGHUP, signal.SIGTSTP]:
         signal.signal(kind, signal.SIG_DFL)
 
 
-class Editor:
-    """The program with liner.json open, for a `with` block. `output` is all that has been read
-    from its terminal."""
+class Terminal:
+    """A command on a terminal of its own, for a `with` block. `output` is all that has been read
+    from the terminal, and `first_modes` is how that was set before the command began."""
 
-    def __init__(self, columns=80, rows=24):
+    def __init__(self, command, columns=80, rows=24):
         self.terminal, other_end = pty.openpty()
         fcntl.ioctl(self.terminal, termios.TIOCSWINSZ, struct.pack("HHHH", rows, columns, 0, 0))
+        self.first_modes = self.modes()
         self.process = subprocess.Popen(
-            [PROGRAM, "liner.json"], stdin=other_end, stdout=other_end, stderr=other_end,
+            command, stdin=other_end, stdout=other_end, stderr=other_end,
             start_new_session=True, preexec_fn=attach_terminal)
         os.close(other_end)
         self.output = b""
 
     def __enter__(self):
-        self.wait_for("guided")
         return self
 
     def __exit__(self, *_):
         self.process.kill()
         self.process.wait()
         self.close_terminal()
+
+    def modes(self):
+        return termios.tcgetattr(self.terminal)
 
     def close_terminal(self):
         if self.terminal is not None:
@@ -129,9 +132,23 @@ class Editor:
         return self.process.returncode
 
 
-def new_liner(squares):
-    """Moves to an empty folder, and saves the liner there."""
+class Editor(Terminal):
+    """The program with a plan open."""
+
+    def __init__(self, plan="liner.json", **size):
+        super().__init__([PROGRAM, plan], **size)
+
+    def __enter__(self):
+        self.wait_for("guided")
+        return self
+
+
+def move_to_empty_folder():
     os.chdir(tempfile.mkdtemp(dir=FIRST_FOLDER))
+
+
+def new_liner(squares):
+    move_to_empty_folder()
     save_liner(squares)
 
 

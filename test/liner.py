@@ -93,7 +93,7 @@ def check_wording(squares, groups, wording):
 
 
 def time_an_edit():
-    with Editor(200, 50) as editor:
+    with Editor(columns=200, rows=50) as editor:
         started = time.monotonic()
         editor.type("X")
         editor.wait_for("Removed")
