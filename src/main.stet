@@ -11,7 +11,7 @@ import terminal
 import unix { SignalKind }
 import extra/term_ui as ui
 import ./app { App }
-import ./drawing
+import ./terminal_output
 import ./keyboard
 import ./plan_file { PlanFile }
 import ./sample
@@ -33,7 +33,7 @@ data Options {
 Options is cli.Cli { plan as "PLAN" }
 
 // How long a stalled terminal is waited for after a signal, once the plan is in a file.
-const time_to_stop = 5s
+const stalled_terminal_wait = 5s
 
 // How long the terminal gets to show where the plan is, before Ctrl-C can clear that again.
 const time_to_show = 100ms
@@ -218,12 +218,14 @@ fn edit_and_save(edit editor: Editor, options: Options) -> SignalKind? {
 
   signal = run_until_stopped(edit editor, options)
   editor.save_or_rescue(options.plan.path())
-  if signal is some(kind) and not editor.is_stranded() and not drawing.finish(time_to_stop) {
+  if signal is some(kind)
+      and not editor.is_stranded()
+      and not terminal_output.finish(stalled_terminal_wait) {
     Signals.exit_with_signal(kind)
     tasks.quit(kind.exit_code())
   }
 
-  _ = drawing.finish()
+  _ = terminal_output.finish()
   signal
 }
 
@@ -236,8 +238,8 @@ fn run_on_screen(edit editor: Editor, options: Options) -> SignalKind? {
   // At a signal, `full_screen` must neither cancel the save nor give it a time limit.
   (stopped_by, received) = with Signals = stopping.NoForcedExit {} {
     terminal.full_screen(forever, screen => tasks.uncanceled(forever, () => {
-      with ScreenIo = screen.io(), drawing.Unwritten = drawing.Output {} {
-        tasks.cancel_when(() => edit_and_save(edit editor, options), drawing.write_output)
+      with ScreenIo = screen.io(), terminal_output.Unwritten = terminal_output.Output {} {
+        tasks.cancel_when(() => edit_and_save(edit editor, options), terminal_output.keep_writing)
       }
     }))
   }

@@ -3,7 +3,7 @@ import screen_io { ScreenIo }
 import sockets
 import tasks
 import unix { SignalKind }
-import ./drawing
+import ./terminal_output
 import ./keyboard
 
 // Every signal that would end the program, and that it can catch.
@@ -41,18 +41,18 @@ pub StoppableScreen is ScreenIo {
 
   fn read(self, max_bytes: Size) -> ScreenIo.read { keyboard.next_key(max_bytes) }
 
-  fn write(self, text: Str) { drawing.send(text) }
+  fn write(self, text: Str) { terminal_output.send(text) }
 
   fn draw(self, text: Str) -> ScreenIo.draw {
-    if not drawing.finish() { return :canceled }
+    if not terminal_output.finish() { return :canceled }
 
     // Once it's sent it will be written, even if this is canceled.
-    drawing.send(text)
-    _ = drawing.finish()
+    terminal_output.send(text)
+    _ = terminal_output.finish()
     :done
   }
 
   fn suspend(self) -> ScreenIo.suspend {
-    if drawing.finish() { ScreenIo.suspend() } else { :canceled }
+    if terminal_output.finish() { ScreenIo.suspend() } else { :canceled }
   }
 }

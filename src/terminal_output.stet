@@ -28,7 +28,7 @@ pub fn finish(timeout: Duration = forever) -> Bool {
 }
 
 // Writes whatever is sent, until it's canceled.
-pub fn write_output() {
+pub fn keep_writing() {
   while output_changed.wait_for_item(() => Unwritten.first()) is :ok(text) {
     _ = ScreenIo.draw(text)
     Unwritten.remove_first()
