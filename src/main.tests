@@ -3,6 +3,7 @@ import extra/tui
 import server/scenarios {
   HostProcess, main_host, becomes_true, read_file, run_command, start_command, write_file,
 }
+import unix { SignalKind }
 import ./screen { Desk }
 import ./sketch { maze, shop_tee, stairwell, tee }
 

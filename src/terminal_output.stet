@@ -27,8 +27,10 @@ pub fn finish(timeout: Duration = forever) -> Bool {
   output_changed.wait_until(timeout, () => Unwritten.first() is none)
 }
 
-// Writes whatever is sent, until it's canceled.
-pub fn keep_writing() {
+// Runs `f`, and meanwhile writes whatever is sent.
+pub fn while_writing(f: fn()) { tasks.cancel_when(f, keep_writing) }
+
+fn keep_writing() {
   while output_changed.wait_for_item(() => Unwritten.first()) is :ok(text) {
     _ = ScreenIo.draw(text)
     Unwritten.remove_first()
