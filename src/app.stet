@@ -8,6 +8,7 @@ import ./draft { Draft }
 import ./ship { Change, Flight, Importance, Ship, Spot }
 import ./stranger { Step }
 import ./survey { Journey }
+import ./typed_name
 
 // What the keys are for at the moment.
 pub type Mode =
@@ -40,8 +41,6 @@ pub type App {
   pub viewport: Viewport = Viewport {},
   pub chosen_walk: Size = 0,
   pub typed_name: Text = "",
-  // What `typed_name` was when its question opened.
-  offered_name: Text = "",
   // Why the plan couldn't be saved. This is shown until it has been.
   pub save_failure: Text? = none,
   // The view sets this, and main does the export.
@@ -120,67 +119,58 @@ pub fn App.fit(edit self, fitting: Fitting, side: Side) {
 }
 
 pub fn App.ask_name(edit self, subject: Subject) {
+  if subject is :group and @destination_to_change() is none { return }
+  @typed_name = @offered_name(subject)
+  @mode = :asking_name(subject)
+}
+
+// The text that a question opens with. The plan and the cursor can't change while it's open.
+fn App.offered_name(self, subject: Subject) -> Text {
   square = @square()
-  @typed_name = match subject {
+  match subject {
     :destination => square.destination else ""
-    :group => @draft.plan.group_of(@destination_to_change() else return) else ""
+    :group => @draft.plan.group_of(square.destination else return "") else ""
     :start => square.start?.name else square.destination else ""
     :this_deck => @draft.plan.decks[@cursor.deck].name
     :new_deck(_) => ""
   }
-
-  @offered_name = @typed_name
-  @mode = :asking_name(subject)
 }
 
 // A blank name removes a destination or a start, or takes a destination out of its group. If the
 // name is refused, the question stays open.
 pub fn App.accept_name(edit self, subject: Subject) {
-  if not @typed_name.trim().is_empty() and not deck.is_visible(@typed_name) {
-    @notice = "A name needs something that can be seen, and that one is invisible."
+  name = typed_name.read(@typed_name, @offered_name(subject)) catch refusal {
+    @notice = refusal.message
     return
   }
 
-  // Whoever types over an invisible name can't see that there's anything to clear first.
-  unseen = if deck.is_visible(@offered_name) { "" } else { @offered_name[..] }
-  typed = unicode.trim(@typed_name.trim_prefix(unseen))
-  name = Name.of(typed)
-  if name is none and not typed.is_empty() {
-    @notice = "A name can't have control characters in it."
-    return
+  match subject {
+    :destination => @name_destination(name)
+    :group => @name_group(name)
+    :start => @name_start(name)
+    :this_deck => @rename_deck(name)
+    :new_deck(flight) => @add_deck(flight, name)
   }
-
-  is_accepted = match (subject, name) {
-    (:destination, _) => @name_destination(name)
-    (:group, _) => @revise([:set_group(@destination_to_change() else return, name)])
-    (:start, none) => @revise([:set_start(@cursor, none)])
-    (:start, some(given)) => {
-      @side = @square().start?.looking else @square().exits.sides().first() else :fore
-      @mode = :asking_side(:start(given))
-      return
-    }
-    (:this_deck, some(given)) => @revise([:rename_deck(@cursor.deck, given)])
-    (:new_deck(flight), some(given)) => @add_deck(flight, given)
-    (:this_deck | :new_deck(_), none) => {
-      @notice = "A deck needs a name."
-      false
-    }
-  }
-
-  if is_accepted { @mode = :editing }
 }
 
-fn App.name_destination(edit self, name: Name?) -> Bool {
-  if name is some(given) and not @is_on_plan(given) and @square().destination is some(former) {
-    return @rename_door(former, given)
-  }
+// Like `revise`, but it closes the question if the changes are made.
+fn App.answer_with(edit self, take changes: List<Change>) -> Bool {
+  is_accepted = @revise(changes)
+  if is_accepted { @mode = :editing }
+  is_accepted
+}
 
-  @revise([:set_destination(@cursor, name)])
+fn App.name_destination(edit self, name: Name?) {
+  if name is some(given) and not @is_on_plan(given) and @square().destination is some(former) {
+    @rename_door(former, given)
+  } else {
+    _ = @answer_with([:set_destination(@cursor, name)])
+  }
 }
 
 // The door keeps its group and at least its importance. The name may be more important than that,
 // as when it's off the plan to be moved.
-fn App.rename_door(edit self, former: Name, given: Name) -> Bool {
+fn App.rename_door(edit self, former: Name, given: Name) {
   // The name leaves its old group first, since bringing that back to the plan could be refused.
   group = @draft.plan.group_of(former)
   var changes: List<Change> = [
@@ -194,15 +184,28 @@ fn App.rename_door(edit self, former: Name, given: Name) -> Bool {
     changes.push(:set_importance(given, importance))
   }
 
-  if not @revise(changes) { return false }
+  if not @answer_with(changes) { return }
   @notice = "{given} is {@draft.plan.importance_of(given).name}, in {group else "no group"}."
-  true
 }
 
 fn App.is_on_plan(self, name: Name) -> Bool {
   @draft.survey.signage.chart.destinations.any(destination => {
     unicode.name_key(destination.name) == unicode.name_key(name)
   })
+}
+
+fn App.name_group(edit self, name: Name?) {
+  _ = @answer_with([:set_group(@destination_to_change() else return, name)])
+}
+
+// A start that has a name needs a direction too, so that's asked next.
+fn App.name_start(edit self, name: Name?) {
+  if name is some(given) {
+    @side = @square().start?.looking else @square().exits.sides().first() else :fore
+    @mode = :asking_side(:start(given))
+  } else {
+    _ = @answer_with([:set_start(@cursor, none)])
+  }
 }
 
 // The destination at the cursor. If there's none, the notice says so.
@@ -220,11 +223,21 @@ pub fn App.cycle_importance(edit self) {
   }
 }
 
-fn App.add_deck(edit self, flight: Flight, name: Name) -> Bool {
+// If the name is blank, the notice says that it can't be.
+fn App.deck_name(edit self, name: Name?) -> Name? {
+  if name is none { @notice = "A deck needs a name." }
+  name
+}
+
+fn App.rename_deck(edit self, name: Name?) {
+  given = @deck_name(name) else return
+  _ = @answer_with([:rename_deck(@cursor.deck, given)])
+}
+
+fn App.add_deck(edit self, flight: Flight, name: Name?) {
+  given = @deck_name(name) else return
   level = if flight is :up { @cursor.deck + 1 } else { @cursor.deck }
-  is_added = @revise([:insert_deck(level, name)])
-  if is_added { @cursor.deck = level }
-  is_added
+  if @answer_with([:insert_deck(level, given)]) { @cursor.deck = level }
 }
 
 pub fn App.remove_deck(edit self) {

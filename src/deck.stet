@@ -12,16 +12,6 @@ fn is_name(text: Str) -> Bool {
     and not text.char_list().any(char => char.is_unsafe_to_print() or char is '\n' | '\t')
 }
 
-const braille_blank: Char = '\u{2800}'
-
-// A name that's typed has to pass this. It's no part of Name, since a saved one may not.
-pub fn is_visible(text: Str) -> Bool {
-  text.char_list().any(char => {
-    unicode.char_width(char) > 0
-      and not (char.is_space() or char == braille_blank or unicode.is_default_ignorable(char))
-  })
-}
-
 // How many lines a sign holds. It's typed as one digit.
 pub type LineCount = Int where 1 <= it <= 9
 
