@@ -1,5 +1,4 @@
 // The editor's state, and what its commands do. This module doesn't draw anything.
-import unicode
 import ./chart
 import ./compass { Side }
 import ./deck { LineCount, Name, Point, Square, Start }
@@ -161,37 +160,13 @@ fn App.answer_with(edit self, take changes: List<Change>) -> Bool {
 }
 
 fn App.name_destination(edit self, name: Name?) {
-  if name is some(given) and not @is_on_plan(given) and @square().destination is some(former) {
-    @rename_door(former, given)
+  if name is some(given) and @draft.plan.renaming(@cursor, given) is some(renaming) {
+    if @answer_with(renaming.changes) {
+      @notice = "{given} is {renaming.importance.name}, in {renaming.group else "no group"}."
+    }
   } else {
     _ = @answer_with([:set_destination(@cursor, name)])
   }
-}
-
-// The door keeps its group and at least its importance. The name may be more important than that,
-// as when it's off the plan to be moved.
-fn App.rename_door(edit self, former: Name, given: Name) {
-  // The name leaves its old group first, since bringing that back to the plan could be refused.
-  group = @draft.plan.group_of(former)
-  var changes: List<Change> = [
-    :set_group(given, none),
-    :set_destination(@cursor, given),
-    :set_group(given, group),
-  ]
-
-  importance = @draft.plan.importance_of(former)
-  if importance.weight > @draft.plan.importance_of(given).weight {
-    changes.push(:set_importance(given, importance))
-  }
-
-  if not @answer_with(changes) { return }
-  @notice = "{given} is {@draft.plan.importance_of(given).name}, in {group else "no group"}."
-}
-
-fn App.is_on_plan(self, name: Name) -> Bool {
-  @draft.survey.signage.chart.destinations.any(destination => {
-    unicode.name_key(destination.name) == unicode.name_key(name)
-  })
 }
 
 fn App.name_group(edit self, name: Name?) {

@@ -140,6 +140,34 @@ fn Ship.set_destination(edit self, spot: Spot, name: Name?) {
   @change_deck(spot.deck, deck => deck.set_destination(spot.point, name))
 }
 
+// The changes that give a door a new name, and the importance and group that it's left with.
+pub data Renaming { changes: List<Change>, importance: Importance, group: Name? }
+
+// The door keeps its group and at least its importance. The name may be more important than that,
+// as when it's off the plan to be moved. Returns none if there's no door at the spot, or if the
+// name is on the plan already, since it then keeps its own.
+pub fn Ship.renaming(self, spot: Spot, given: Name) -> Renaming? {
+  former = try @square(spot).destination
+  key = unicode.name_key(given)
+  if @doors().any((_, name) => unicode.name_key(name) == key) { return none }
+
+  // The name leaves its old group first, since bringing that back to the plan could be refused.
+  group = @group_of(former)
+  var changes: List<Change> = [
+    :set_group(given, none),
+    :set_destination(spot, given),
+    :set_group(given, group),
+  ]
+
+  var importance = @importance_of(given)
+  if @importance_of(former).weight > importance.weight {
+    importance = @importance_of(former)
+    changes.push(:set_importance(given, importance))
+  }
+
+  Renaming { changes, importance, group }
+}
+
 // A group has one spelling. If it has another destination on the plan, that spelling stands.
 fn Ship.join_group(edit self, destination: Name, group: Name) {
   (key, group_key) = (unicode.name_key(destination), unicode.name_key(group))
