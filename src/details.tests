@@ -2,7 +2,7 @@ import ./compass { BySide }
 import ./deck { LineCount, Name, Start }
 import ./model { side_words }
 import ./sample { draw }
-import ./screen { Desk, paragraphs, screen_after }
+import ./screen { Desk, desk_after, paragraphs, screen_after }
 import ./ship { Ship }
 import ./sketch { Three, at, crossroads, drawn_spots, each_maze, maze, shop_tee }
 
@@ -88,10 +88,10 @@ test "a sign isn't cut short to make room for the list of what it leaves off" {
 
 test "at a full sign, n suggests a group, and a digit unless it has nine lines" {
   digit = each(1..=9)
-  notice = screen.after(crowded_crossroads(9), "ns\r{digit}n").0.notice
+  notice = desk_after(crowded_crossroads(9), "ns\r{digit}n").state.notice
   expect notice.contains(". g ") and notice.contains("group")
   expect notice.contains("A digit") == (digit < 9)
-  expect not screen.after(crowded_crossroads(9), "n").0.notice.contains("group")
+  expect not desk_after(crowded_crossroads(9), "n").state.notice.contains("group")
 }
 
 type RoomCount = Int where 0 <= it <= 40

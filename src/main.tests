@@ -410,7 +410,7 @@ test "keys that are typed separately do the same while the editor is held up" (t
     scenarios.set_disk_fault(:ok)
     process.type_text("q")
     expect process.wait_for_exit(1h) == 0
-    expect read_file("ship.json") == caught_up.state.draft.plan.to_json()
+    expect read_file("ship.json") == caught_up.plan().to_json()
   })
 }
 

@@ -4,39 +4,42 @@ import ./app { App }
 import ./ship { Ship, Spot }
 import ./view
 
-pub fn render(edit session: ui.Session, edit state: App) -> Text {
-  session.render((edit provider) => with ui.View = edit provider { view.show(edit state) }).text()
-}
+// An editor that's kept open. `screen` is what it last drew.
+pub data Desk { state: App, session: ui.Session, screen: Text = "" }
 
-// Returns the state and the screen after these keys are typed.
-pub fn after(plan: Ship, keys: Str) -> (App, Text) {
-  var state = App.new(plan), session = ui.Session.new((80, 24))
-  _ = render(edit session, edit state)
-  session.send_keys(keys, uses_alt: false)
-  screen = render(edit session, edit state)
-  (state, screen)
-}
-
-pub fn screen_after(plan: Ship, keys: Str) -> Text { after(plan, keys).1 }
-
-// An editor that's kept open. By default, its screen is tall enough for all that a square of a maze
-// can have to say.
-pub data Desk { state: App, session: ui.Session }
-
+// By default, its screen is tall enough for all that a square of a maze can have to say.
 pub fn Desk.new(plan: Ship, rows: Int = 40) -> Desk {
   var desk = Desk { state: App.new(plan), session: ui.Session.new((80, rows)) }
-  _ = desk.press("")
+  desk.render()
   desk
+}
+
+pub fn Desk.render(edit self) {
+  @screen = @session
+    .render((edit provider) => with ui.View = edit provider { view.show(edit @state) })
+    .text()
 }
 
 // Returns the rows of the panel beside the map, without its border.
 pub fn Desk.press(edit self, keys: Str) -> List<Text> {
   @session.send_keys(keys, uses_alt: false)
-  render(edit @session, edit @state).lines().filter_map(row => {
+  @render()
+  @screen.lines().filter_map(row => {
     (_, panel) = row.cut_text("││")
     Text((try panel).trim_suffix("│").trim())
   })
 }
+
+pub fn Desk.plan(self) -> Ship { @state.draft.plan.value }
+
+// A new desk of 80 by 24, once these keys have been pressed.
+pub fn desk_after(plan: Ship, keys: Str) -> Desk {
+  var desk = Desk.new(plan, rows: 24)
+  _ = desk.press(keys)
+  desk
+}
+
+pub fn screen_after(plan: Ship, keys: Str) -> Text { desk_after(plan, keys).screen }
 
 pub fn Desk.go_to(edit self, spot: Spot) -> List<Text> {
   from = @state.cursor

@@ -2,13 +2,13 @@ import ./compass { BySide }
 import ./deck { LineCount, Start }
 import ./model
 import ./sample { draw, ferry }
-import ./screen { after, render, screen_after }
+import ./screen { Desk, desk_after, screen_after }
 import ./ship { Ship, Spot }
 import ./sketch { at, crossroads, empty_ship, shop_tee, stairwell, tee }
 import ./wording
 
 test "arrows and letters move the cursor, and brackets change deck" {
-  expect after(ferry(), "\x1b[C\x1b[C\x1b[B\x1b[Dljk]").0.cursor == at(3, 3, 1)
+  expect desk_after(ferry(), "\x1b[C\x1b[C\x1b[B\x1b[Dljk]").state.cursor == at(3, 3, 1)
   expect screen_after(ferry(), "]]]").contains("This is the top deck.")
   expect not screen_after(ferry(), "]]]l").contains("This is the top deck.")
 }
@@ -29,9 +29,9 @@ test "the map scrolls to follow the cursor" {
 test "n visits each gap in turn, and says who is guessing there" {
   gaps = App.new(ferry()).draft.survey.gaps
   for count in 1..=gaps.size + 1 {
-    (state, _) = after(ferry(), "n".repeat(count))
+    desk = desk_after(ferry(), "n".repeat(count))
     gap = gaps[(count - 1) % gaps.size]
-    expect state.cursor == gap.spot and state.side == gap.from
+    expect desk.state.cursor == gap.spot and desk.state.side == gap.from
   }
 
   expect screen_after(crossroads(), "n").contains("3 walks to Bar, Gym, Spa")
@@ -45,7 +45,7 @@ test "the panel shows a sign's wording, and Tab shows the next sign" {
   expect screen_after(plan, "ll\t").contains("→ Bar")
 }
 
-fn plan_after(plan: Ship, keys: Str) -> Ship { after(plan, keys).0.draft.plan.value }
+fn plan_after(plan: Ship, keys: Str) -> Ship { desk_after(plan, keys).plan() }
 
 test "moving draws a corridor between two presses of Space" {
   var expected = Ship.new()
@@ -56,14 +56,15 @@ test "moving draws a corridor between two presses of Space" {
 test "stairs take the cursor with them, and Enter carries on the same stairwell" {
   var expected = empty_ship(["A", "B", "C"])
   for level in 0..2 { expected.apply(:draw_stairs(at(1, 4, level), :port, :up)) }
-  (state, screen) = after(empty_ship(["A", "B", "C"]), ">k>\r>")
-  expect state.draft.plan.value == expected and state.cursor == at(1, 4, 2)
-  expect screen.contains("Stairs to A, B") and screen.contains("There's no deck to go up to.")
+  desk = desk_after(empty_ship(["A", "B", "C"]), ">k>\r>")
+  expect desk.plan() == expected and desk.state.cursor == at(1, 4, 2)
+  expect desk.screen.contains("Stairs to A, B")
+    and desk.screen.contains("There's no deck to go up to.")
 }
 
 test "a corridor stops at stairs, and says why" {
-  (state, screen) = after(empty_ship(["A", "B"]), ">l l")
-  expect state.cursor == at(1, 4, 1) and screen.contains("There are stairs in the way.")
+  desk = desk_after(empty_ship(["A", "B"]), ">l l")
+  expect desk.state.cursor == at(1, 4, 1) and desk.screen.contains("There are stairs in the way.")
 }
 
 test "c cuts one side, x erases a square, and Esc cancels" {
@@ -73,8 +74,8 @@ test "c cuts one side, x erases a square, and Esc cancels" {
 }
 
 test "undo takes the cursor to what it puts back" {
-  (state, _) = after(crossroads(), "llxjjju")
-  expect state.draft.plan.value == crossroads() and state.cursor == at(0, 0)
+  desk = desk_after(crossroads(), "llxjjju")
+  expect desk.plan() == crossroads() and desk.state.cursor == at(0, 0)
   expect plan_after(crossroads(), "llxuU") == plan_after(crossroads(), "llx")
 }
 
@@ -88,16 +89,16 @@ test "there's nothing to undo or redo at first, and Delete is an erase that can 
 const clear_name = "\x15"
 
 test "a destination and a start are named, and a blank name removes them" {
-  (state, screen) = after(Ship.new(), "oGangway\rl ll d  Quiet room \r")
-  expect state.square().destination == "Quiet room"
-  expect screen.contains("1 of 1 walk guided all the way")
-  expect screen_after(state.draft.plan.value, "").contains("○ Gangway, looking forward")
-  expect screen_after(state.draft.plan.value, "o{clear_name}\r").contains("No walks yet")
-  expect screen_after(state.draft.plan.value, "lld{clear_name}\r").contains("No walks yet")
+  desk = desk_after(Ship.new(), "oGangway\rl ll d  Quiet room \r")
+  expect desk.state.square().destination == "Quiet room"
+  expect desk.screen.contains("1 of 1 walk guided all the way")
+  expect screen_after(desk.plan(), "").contains("○ Gangway, looking forward")
+  expect screen_after(desk.plan(), "o{clear_name}\r").contains("No walks yet")
+  expect screen_after(desk.plan(), "lld{clear_name}\r").contains("No walks yet")
 }
 
 test "a new start is offered the name of the destination that's there" {
-  expect after(shop_tee(), "llko").0.typed_name == "Bar"
+  expect desk_after(shop_tee(), "llko").state.typed_name == "Bar"
   expect screen_after(shop_tee(), "llko\r\r")
     .contains("2 of 4 walks guided all the way, guessing at 1 junction")
 }
@@ -130,15 +131,15 @@ const to_cafe = "llkk"
 
 test "g asks for a destination's group, which the panel shows, and a blank answer takes it out" {
   expect screen_after(crossroads(), "llkigFood\r").contains("● Bar (busy), in Food")
-  expect after(tee(2), "{to_cafe}g").0.typed_name == "Food"
+  expect desk_after(tee(2), "{to_cafe}g").state.typed_name == "Food"
   expect plan_after(tee(2), "{to_cafe}g{clear_name}\r").group_of("Cafe") is none
   expect plan_after(tee(2), "{to_cafe}g{clear_name}\ru") == tee(2)
   expect plan_after(tee(2), "{to_cafe}g{clear_name}\ruU").group_of("Cafe") is none
   expect plan_after(tee(2), "{to_cafe}g{clear_name}food\r") == tee(2)
   expect plan_after(tee(2), "{to_cafe}gx\x1b") == tee(2)
 
-  (state, screen) = after(tee(2), "g")
-  expect state.mode is :editing and screen.contains("There's no destination here.")
+  desk = desk_after(tee(2), "g")
+  expect desk.state.mode is :editing and desk.screen.contains("There's no destination here.")
 }
 
 test "a name that a group and a destination would share is refused, with the reason" {
@@ -148,9 +149,9 @@ test "a name that a group and a destination would share is refused, with the rea
     ("d{clear_name}Food\r", "Food"),
     ("hdSPORT\r", "Sport"),
   )
-  (state, screen) = after(tee(2), to_cafe + keys)
-  expect screen.contains("A group and a destination can't both be called {name}.")
-  expect state.draft.plan.value == tee(2) and state.mode is :asking_name(_)
+  desk = desk_after(tee(2), to_cafe + keys)
+  expect desk.screen.contains("A group and a destination can't both be called {name}.")
+  expect desk.plan() == tee(2) and desk.state.mode is :asking_name(_)
 }
 
 test "a destination keeps its group when it's renamed or moved" {
@@ -160,8 +161,8 @@ test "a destination keeps its group when it's renamed or moved" {
 }
 
 // All that's exported after the first sign's heading, with a slash between the lines.
-fn exported(state: App) -> Text {
-  schedule = wording.schedule(state.draft.plan.value, state.draft.survey.value)
+fn exported(desk: Desk) -> Text {
+  schedule = wording.schedule(desk.plan(), desk.state.draft.survey.value)
   lines = schedule.cut_text("holds 4 lines:").1 else panic("there's a sign")
   lines.lines().map(line => line.trim()).filter(line => line != "").join(" / ")
 }
@@ -170,21 +171,21 @@ fn rename(name: Str) -> Text { "d{clear_name}{name}\r" }
 
 test "a destination with two doors keeps its importance and group as each is renamed" {
   plan = plan_after(shop_tee(), "{rename("Muster A")}iigSafety\rldMuster A\r")
-  (first, screen) = after(plan, rename("Muster 1"))
-  expect screen.contains("Muster 1 is vital, in Safety.")
-  expect exported(first).starts_with("← Bar / → Gym / ↓ Muster A / ↓ Muster 1 / Group")
+  desk = desk_after(plan, rename("Muster 1"))
+  expect desk.screen.contains("Muster 1 is vital, in Safety.")
+  expect exported(desk).starts_with("← Bar / → Gym / ↓ Muster A / ↓ Muster 1 / Group")
 
   both = "{rename("Muster 1")}l{rename("Muster 1")}"
-  expect exported(after(plan, both).0)
+  expect exported(desk_after(plan, both))
     == "← Bar / → Gym / ↓ Muster 1 / Group Safety: / Muster 1 (Main)"
-  expect exported(after(plan, "{both}uu").0).starts_with("← Bar / → Gym / ↓ Muster A / Group")
+  expect exported(desk_after(plan, "{both}uu")).starts_with("← Bar / → Gym / ↓ Muster A / Group")
   expect plan_after(plan, "{both}uu") == plan
 }
 
 test "a name that was once busy is vital when it's typed over a vital destination" {
-  (state, screen) = after(shop_tee(), "{rename("Muster A")}iillki{rename("Pub")}jhh{rename("Bar")}")
-  expect screen.contains("Bar is vital, in no group.")
-  expect exported(state) == "← Pub / → Gym / ↓ Bar"
+  desk = desk_after(shop_tee(), "{rename("Muster A")}iillki{rename("Pub")}jhh{rename("Bar")}")
+  expect desk.screen.contains("Bar is vital, in no group.")
+  expect exported(desk) == "← Pub / → Gym / ↓ Bar"
 }
 
 test "an old name gets its old group back only on a square that has no destination" {
@@ -203,17 +204,17 @@ test "a rename isn't refused for the sake of an old group that the name is leavi
 
 test "a name that can't be seen is refused, and the question stays open" {
   (key, name) = each(("d", "\u{200b}"), ("g", "\u{200b} \u{2060}"), ("R", "\u{200b} \u{2060}"))
-  (state, screen) = after(shop_tee(), "llk{key}{clear_name}{name}\r")
-  expect screen.contains("A name needs something that can be seen")
-    and state.mode is :asking_name(_)
-  expect state.draft.plan.value == shop_tee() and exported(state) == "← Bar / → Gym"
+  desk = desk_after(shop_tee(), "llk{key}{clear_name}{name}\r")
+  expect desk.screen.contains("A name needs something that can be seen")
+    and desk.state.mode is :asking_name(_)
+  expect desk.plan() == shop_tee() and exported(desk) == "← Bar / → Gym"
 }
 
 test "a name with a control character is refused, and any spaces at its ends are dropped" {
   refused = "llk{rename("A\u{202e}B")}"
-  (state, screen) = after(shop_tee(), refused)
-  expect screen.contains("A name can't have control characters in it.")
-  expect state.mode is :asking_name(_) and state.draft.plan.value == shop_tee()
+  desk = desk_after(shop_tee(), refused)
+  expect desk.screen.contains("A name can't have control characters in it.")
+  expect desk.state.mode is :asking_name(_) and desk.plan() == shop_tee()
   expect screen_after(shop_tee(), "{refused}{clear_name}\u{a0}Pub\u{3000}\r")
     .contains("Pub is normal, in no group.")
 }
@@ -243,27 +244,27 @@ test "each question takes a name if it can be seen, and only ordinary spaces for
   glyphs: Glyphs,
 ) {
   question = "llk{each("d", "g", "o", "R", "A", "B")}{clear_name}"
-  (state, screen) = after(tee(2), "{question}{glyphs.map(glyph => glyph.typed).join("")}\r")
+  desk = desk_after(tee(2), "{question}{glyphs.map(glyph => glyph.typed).join("")}\r")
   if glyphs.any(glyph => glyph.can_be_seen) {
-    expect state.draft.plan.value != tee(2) or state.mode is :asking_side(:start(_))
+    expect desk.plan() != tee(2) or desk.state.mode is :asking_side(:start(_))
   } else if glyphs.all(glyph => glyph is :space) {
-    blank = after(tee(2), "{question}\r").0
-    expect state.draft.plan.value == blank.draft.plan.value and state.notice == blank.notice
-    expect not screen.contains("can be seen")
+    blank = desk_after(tee(2), "{question}\r")
+    expect desk.plan() == blank.plan() and desk.state.notice == blank.state.notice
+    expect not desk.screen.contains("can be seen")
   } else {
-    expect state.draft.plan.value == tee(2) and state.mode is :asking_name(_)
-    expect screen.contains("A name needs something that can be seen")
+    expect desk.plan() == tee(2) and desk.state.mode is :asking_name(_)
+    expect desk.screen.contains("A name needs something that can be seen")
   }
 }
 
 test "a name may have a combining accent" {
-  expect exported(after(shop_tee(), "llk{rename("Cafe\u{301}")}").0) == "← Cafe\u{301} / → Gym"
+  expect exported(desk_after(shop_tee(), "llk{rename("Cafe\u{301}")}")) == "← Cafe\u{301} / → Gym"
 }
 
 test "a saved plan that has an invisible name opens, and that can be typed over" {
   plan = Ship.from_json(shop_tee().to_json().replace("Bar", "\u{200b}"))
-  expect exported(App.new(plan)) == "← \u{200b} / → Gym"
-  expect exported(after(plan, "llkd{each(clear_name, "")}Bar\r").0) == "← Bar / → Gym"
+  expect exported(Desk.new(plan)) == "← \u{200b} / → Gym"
+  expect exported(desk_after(plan, "llkd{each(clear_name, "")}Bar\r")) == "← Bar / → Gym"
   expect plan_after(plan, "llkd\r") == plan
 }
 
@@ -300,10 +301,10 @@ test "an arrow key means the side that the question says, which is where it poin
   question = screen_after(crossroads(), "ns")
   expect question.contains(hint) and question.contains("bow →")
   expect question.contains("Point toward where its readers come from.")
-  expect after(crossroads(), "n{key}").0.cursor == neighbor
-  expect after(crossroads(), "ns{key}").0.square().signs.sides() == [side]
-  expect after(crossroads(), "noCabin\r{key}").0.square().start?.looking == side
-  expect not after(crossroads(), "nc{key}").0.square().exits.sides().has(side)
+  expect desk_after(crossroads(), "n{key}").state.cursor == neighbor
+  expect desk_after(crossroads(), "ns{key}").state.square().signs.sides() == [side]
+  expect desk_after(crossroads(), "noCabin\r{key}").state.square().start?.looking == side
+  expect not desk_after(crossroads(), "nc{key}").state.square().exits.sides().has(side)
 
   words = model.side_words(side)
   expect screen_after(crossroads(), "ns{key}").contains("Sign facing {words}")
@@ -324,18 +325,18 @@ test "at a gap, the sign that's offered is the one that Enter hangs, and it face
 
 test "each digit is that many lines" {
   digit = each(1..=9)
-  expect after(crossroads(), "nsh{digit}").0.square().signs.aft == LineCount.of(digit)
+  expect desk_after(crossroads(), "nsh{digit}").state.square().signs.aft == LineCount.of(digit)
 }
 
 test "a digit sets a sign's size, and the next sign's, but hanging it again doesn't" {
   expect screen_after(crossroads(), "nsh2").contains("2 of 3 walks guided")
-  expect after(crossroads(), "nsh2sk5sh").0.square().signs == BySide { aft: 2, port: 5 }
-  expect after(crossroads(), "nsh2sk").0.square().signs == BySide { aft: 2, port: 2 }
+  expect desk_after(crossroads(), "nsh2sk5sh").state.square().signs == BySide { aft: 2, port: 5 }
+  expect desk_after(crossroads(), "nsh2sk").state.square().signs == BySide { aft: 2, port: 2 }
   expect screen_after(crossroads(), "2").contains("There's no sign here.")
 }
 
 test "r turns a sign past the others, and t takes it down" {
-  expect after(crossroads(), "nsk1sh2r").0.square().signs == BySide { fore: 2, port: 1 }
+  expect desk_after(crossroads(), "nsk1sh2r").state.square().signs == BySide { fore: 2, port: 1 }
   expect screen_after(crossroads(), "nshsjskslr").contains("facing each way already")
   expect plan_after(crossroads(), "nshrt") == crossroads()
 }
@@ -353,8 +354,8 @@ test "a walk is watched from its start to its end" {
   expect screen_after(crossroads(), "w\rl").contains("The only way on is ahead.")
   expect screen_after(crossroads(), "w\r ").contains("They have to guess")
   expect screen_after(crossroads(), "nshw\r ").contains("The sign says to go left.")
-  (state, screen) = after(crossroads(), "w\r    l")
-  expect state.cursor == at(0, -1) and screen.contains("They've arrived.")
+  desk = desk_after(crossroads(), "w\r    l")
+  expect desk.state.cursor == at(0, -1) and desk.screen.contains("They've arrived.")
 }
 
 test "leaving a walk at a guess readies the sign that it needs" {
@@ -369,19 +370,18 @@ test "all of the help fits on a small terminal" {
 }
 
 test "no keys can break the editor, or the plan that it would save" (choices: List<u8>) {
-  var state = App.new(ferry()), session = ui.Session.new((80, 24))
-  _ = render(edit session, edit state)
+  var desk = Desk.new(ferry(), rows: 24)
   for choice in choices {
-    events = session.active_events() + [:key(:char('z'), :plain), :key(:enter, :plain)]
-    session.send_event(events[choice % events.size])
-    _ = render(edit session, edit state)
+    events = desk.session.active_events() + [:key(:char('z'), :plain), :key(:enter, :plain)]
+    desk.session.send_event(events[choice % events.size])
+    desk.render()
   }
 
-  expect Ship.from_json(state.draft.plan.to_json()) == state.draft.plan.value
+  expect Ship.from_json(desk.plan().to_json()) == desk.plan()
 }
 
 test "a screen of any size can be drawn" (columns: u8, rows: u8) {
-  var state = App.new(ferry()), session = ui.Session.new((Int(columns), Int(rows)))
-  session.send_keys("n")
-  expect render(edit session, edit state).lines().size <= rows
+  var desk = Desk { state: App.new(ferry()), session: ui.Session.new((Int(columns), Int(rows))) }
+  _ = desk.press("n")
+  expect desk.screen.lines().size <= rows
 }
