@@ -1,9 +1,10 @@
 import ./deck { Start }
 import ./model
+import ./readout { readings, summary }
 import ./sample { draw }
 import ./sketch { at, crossroads, each_maze, fork, shop_tee, tee }
 import ./survey { Survey }
-import ./wording { in_reading_order, line_text, schedule }
+import ./wording { schedule }
 
 // The destinations on the sign at (0, 0) that faces aft.
 fn listed(plan: Ship) -> List<Text> {
@@ -91,16 +92,6 @@ test "every sign has the model's lines, which point the model's way" (seed: u64)
     }
   }
 }
-
-// Each sign's lines from top to bottom, in the order of the export.
-fn readings(plan: Ship) -> List<Text> {
-  found = Survey.new(plan)
-  found.signage.signs.values().map(written => {
-    in_reading_order(written).map(line => line_text(plan, found, written.node, line)).join(" / ")
-  })
-}
-
-fn summary(plan: Ship) -> Text { Survey.new(plan).summary() }
 
 test "a ↓ line that nobody follows is left off, and the sign holds as many as it did" {
   expect schedule(shop_tee(), Survey.new(shop_tee()))
