@@ -33,26 +33,33 @@ fn deck_names(path: Str) -> List<Text> {
   saved.decks.map(deck => deck.name)
 }
 
+// The ways to end the program. Each is a key, or else the signal of that name. The exit code is
+// for a plan that's saved in its own file.
+table Stop | key: Str? | exit_code: Int {
+  q        | "q"       | 0
+  ctrl_c   | "\x03"    | 130
+  hup      | none      | 129
+  int      | none      | 130
+  quit     | none      | 131
+  usr1     | none      | 138
+  term     | none      | 143
+}
+
+fn send(process: HostProcess, stop: Stop) {
+  if stop.key is some(key) {
+    process.type_text(key)
+  } else {
+    process.signal(SignalKind.from_name(stop.name) else panic("it's a signal"))
+  }
+}
+
 test "the plan is saved however the program ends, and is there the next time" with scenarios {
-  ending = each("q", "Ctrl-C", "SIGTERM", "SIGHUP")
+  stop = each(Stop.all)
   scenarios.run(main, autostart: false, () => {
     first = start("ship.json")
     press(first, "ALido\r", "Lido (2 of 2)")
-    match ending {
-      "q" => first.type_text("q")
-      "Ctrl-C" => first.type_text("\x03")
-      "SIGTERM" => first.signal(:term)
-      else => first.signal(:hup)
-    }
-
-    code = match ending {
-      "q" => 0
-      "SIGTERM" => 143
-      "SIGHUP" => 129
-      else => 130
-    }
-
-    expect first.wait_for_exit(10s) == code
+    send(first, stop)
+    expect first.wait_for_exit(10s) == stop.exit_code
     press(start("ship.json"), "]", "Lido (2 of 2)")
   })
 }
@@ -158,24 +165,13 @@ test "groups are edited, undone, saved and printed" with scenarios {
 }
 
 test "a plan that can't be saved is rescued however the program ends" with scenarios {
-  ending = each("Ctrl-C", "SIGTERM", "SIGHUP")
+  stop = each(Stop.all)
   scenarios.run(main, autostart: false, () => {
     process = start("ship.json")
     write_file("ship.json", "someone else's")
     press(process, "ALido\r", "Not saved: another program")
-    match ending {
-      "Ctrl-C" => process.type_text("\x03")
-      "SIGTERM" => process.signal(:term)
-      else => process.signal(:hup)
-    }
-
-    code = match ending {
-      "Ctrl-C" => 1
-      "SIGTERM" => 143
-      else => 129
-    }
-
-    expect process.wait_for_exit(10s) == code
+    send(process, stop)
+    expect process.wait_for_exit(10s) == if stop.key is none { stop.exit_code } else { 1 }
     expect read_file("ship.json") == "someone else's"
     expect deck_names("unsaved-plans/1.json") == ["Deck 1", "Lido"]
   })
@@ -332,15 +328,11 @@ test "--print makes the sample that it's asked for, and ignores --export" with s
   })
 }
 
-type Stop = term | int | hup | quit | usr1
-
-// Each signal, with the pause before it in hundredths of a second.
+// Each stop, with the pause before it in hundredths of a second.
 type Stops = List<(u8, Stop)> where it.size <= 6
 
-fn Stop.signal(self) -> SignalKind { SignalKind.from_name(@name) else panic("it's a signal") }
-
-test "whatever signals come, and however slow the disk, what the screen has shown is kept" (
-  first: Stop?,
+test "whatever keys or signals stop it, and however slow the disk, what the screen has shown is kept" (
+  first: Stop,
   later: Stops,
   slowness: u8,
   is_changed: Bool,
@@ -350,10 +342,10 @@ test "whatever signals come, and however slow the disk, what the screen has show
     if is_changed { write_file("ship.json", "someone else's") }
     scenarios.set_disk_fault(:slow(20ms * Int(slowness)), optional: true)
     press(process, "ALido\r", "Lido (2 of 2)")
-    if first is some(stop) { process.signal(stop.signal()) } else { process.type_text("q") }
+    send(process, first)
     for (pause, stop) in later {
       scenarios.wait(10ms * Int(pause))
-      process.signal(stop.signal())
+      send(process, stop)
     }
 
     expect process.wait_for_exit(1h) is not none
