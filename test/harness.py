@@ -6,7 +6,7 @@ import termios, time
 PROGRAM = os.environ["PROGRAM"]
 FIRST_FOLDER = os.getcwd()
 RESCUED = "unsaved-plans/1.json"
-LEFT, UP = "\x1b[D", "\x1b[A"
+LEFT, UP, CTRL_C = "\x1b[D", "\x1b[A", "\x03"
 DECKS, LENGTH, BEAM = 18, 120, 12
 STEPS = {"fore": (1, 0), "starboard": (0, 1), "aft": (-1, 0), "port": (0, -1)}
 SIDES = {step: side for side, step in STEPS.items()}
@@ -98,6 +98,16 @@ class Terminal:
 
     def type(self, keys):
         os.write(self.terminal, keys.encode())
+
+    def stop(self, how):
+        """`how` is a signal, "close" to close the terminal, or a key to type."""
+        if how == "close":
+            self.close_terminal()
+        elif isinstance(how, str):
+            with contextlib.suppress(OSError):  # The program may have just ended.
+                self.type(how)
+        else:
+            self.process.send_signal(how)
 
     def read(self, timeout):
         """Returns whether there was any output."""

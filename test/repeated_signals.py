@@ -1,24 +1,16 @@
 #!/usr/bin/env python3
 """Sends Ctrl-C and signals to the built program while it's ending, with unsaved work on the
 liner."""
-import contextlib, json, random, signal, time
-from harness import LEFT, RESCUED, build_liner, check_sickbay, unsaved_sickbay
+import json, random, signal, time
+from harness import CTRL_C, LEFT, RESCUED, build_liner, check_sickbay, unsaved_sickbay
 
 SCREEN_CLOSES = "\x1b[?1049l"
-
-
-def send(editor, stop):
-    if stop == "Ctrl-C":
-        with contextlib.suppress(OSError):  # The program may have just ended.
-            editor.type("\x03")
-    else:
-        editor.process.send_signal(stop)
 
 
 def repeat_until_it_ends(editor, stops, pause):
     end = time.monotonic() + 60
     while editor.process.poll() is None and time.monotonic() < end:
-        send(editor, stops[0])
+        editor.stop(stops[0])
         stops = stops[1:] + stops[:1]
         editor.watch(pause)
 
@@ -30,22 +22,22 @@ def check_ending(editor, has_second_copy):
 
 
 for has_second_copy in [True, False]:
-    for stop in ["Ctrl-C", signal.SIGTERM, signal.SIGHUP]:
+    for stop in [CTRL_C, signal.SIGTERM, signal.SIGHUP]:
         with unsaved_sickbay(has_second_copy) as editor:
             editor.type("q")
             editor.wait_for(SCREEN_CLOSES)
             time.sleep(0.002)
-            send(editor, stop)
+            editor.stop(stop)
             check_ending(editor, has_second_copy)
 
 with unsaved_sickbay(True) as editor:
     editor.type(" " + LEFT * 5)
-    repeat_until_it_ends(editor, ["Ctrl-C"], 1 / 30)
+    repeat_until_it_ends(editor, [CTRL_C], 1 / 30)
     check_ending(editor, True)
 
 # Any mix of them may come, as fast as they can be sent, while it's still busy with an edit.
 rng = random.Random(1)
-STOPS = ["Ctrl-C", signal.SIGINT, signal.SIGTERM, signal.SIGHUP, signal.SIGQUIT, signal.SIGUSR1]
+STOPS = [CTRL_C, signal.SIGINT, signal.SIGTERM, signal.SIGHUP, signal.SIGQUIT, signal.SIGUSR1]
 for _ in range(6):
     has_second_copy = rng.choice([True, False])
     with unsaved_sickbay(has_second_copy) as editor:
@@ -60,7 +52,7 @@ with unsaved_sickbay(True) as editor:
     editor.type("q")
     editor.wait_for(SCREEN_CLOSES)
     for _ in range(30):
-        send(editor, "Ctrl-C")
+        editor.stop(CTRL_C)
         time.sleep(1 / 30)
         editor.read(0)
     editor.wait_for_exit()

@@ -2,7 +2,7 @@
 """Checks that the built program leaves a terminal as it found it, and keeps its work when a shell
 suspends it."""
 import json, pathlib, signal, termios
-from harness import RESCUED, Editor, Terminal, move_to_empty_folder, read_plan
+from harness import CTRL_C, RESCUED, Editor, Terminal, move_to_empty_folder, read_plan
 
 CLEAR_NAME, SUSPEND = "\x15", "\x1a"
 PLAN = pathlib.Path("ship.json")
@@ -28,11 +28,11 @@ def echoes_whole_lines(terminal):
     return bool(local_modes & termios.ECHO and local_modes & termios.ICANON)
 
 
-for how in ["q", "\x03", signal.SIGTERM]:
+for how in ["q", CTRL_C, signal.SIGTERM]:
     new_small_ship()
     with Editor(PLAN) as editor:
         assert not echoes_whole_lines(editor)
-        editor.type(how) if isinstance(how, str) else editor.process.send_signal(how)
+        editor.stop(how)
         editor.wait_for_exit()
         assert echoes_whole_lines(editor) and editor.modes() == editor.first_modes
 

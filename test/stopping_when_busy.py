@@ -3,21 +3,13 @@
 import random, re, signal, time
 from harness import LEFT, check_sickbay, unsaved_sickbay
 
-
-def stop(editor, how):
-    if how == "close":
-        editor.close_terminal()
-    else:
-        editor.process.send_signal(how)
-
-
 for has_second_copy in [True, False]:
     for how in ["close", signal.SIGTERM]:
         with unsaved_sickbay(has_second_copy) as editor:
             editor.type(" " + LEFT * 100)
             editor.watch(1)
             stopped = time.monotonic()
-            stop(editor, how)
+            editor.stop(how)
             editor.wait_for_exit()
             check_sickbay(has_second_copy)
             assert time.monotonic() < stopped + 5, "it waited for the keys"
@@ -32,7 +24,7 @@ for how in ["close", signal.SIGHUP, signal.SIGINT, signal.SIGQUIT, signal.SIGUSR
         editor.type("".join(rng.choices([LEFT, "h", "hdBar\r", "hs\r"], k=rng.randint(100, 600))))
         editor.watch(rng.random())
         stopped = time.monotonic()
-        stop(editor, how)
+        editor.stop(how)
         editor.wait_for_exit()
         squares = check_sickbay(has_second_copy)["decks"][0]["squares"]
         shown = [int(x) for x in re.findall(rb"Square (-\d+),0", editor.output)]
@@ -44,6 +36,6 @@ with unsaved_sickbay(True) as editor:
     for key in "lh" * 200:
         editor.type(key)
         time.sleep(0.005)
-    stop(editor, signal.SIGTERM)
+    editor.stop(signal.SIGTERM)
     editor.process.wait(30)
     check_sickbay(True)
