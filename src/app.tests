@@ -1,19 +1,24 @@
 import ./sketch { Place, Three, at, drawn_spots }
 
-// What's done to one of three squares in a row. A blank name removes the destination.
-type Touch = name(Three, Place?) | erase(Three) | cycle(Three)
+// What's done to one of three squares in a row. A blank name removes the destination, or takes it
+// out of its group. Groups are named from the same few places as destinations, so that the names
+// often clash.
+type Touch = name(Three, Place?) | group(Three, Place?) | erase(Three) | cycle(Three)
 
 fn App.touch(edit self, touch: Touch) {
-  :name(x, _) | :erase(x) | :cycle(x) = touch
+  :name(x, _) | :group(x, _) | :erase(x) | :cycle(x) = touch
   @cursor = at(i32(x), 0)
   match touch {
-    :name(_, place) => {
-      @typed_name = place?.name else ""
-      @accept_name(:destination)
-    }
+    :name(_, place) => @answer(:destination, place)
+    :group(_, place) => @answer(:group, place)
     :erase(_) => @erase()
     :cycle(_) => @cycle_importance()
   }
+}
+
+fn App.answer(edit self, subject: Subject, place: Place?) {
+  @typed_name = place?.name else ""
+  @accept_name(subject)
 }
 
 fn names_on(plan: Ship) -> Set<Text> {
@@ -47,34 +52,21 @@ test "importance stays with its name, and passes to another only at a rename" (
   }
 }
 
-// Groups are named from the same few places as destinations, so that the names often clash.
-type Regrouping = touch(Touch) | group(Three, Place?)
-
-fn App.regroup(edit self, step: Regrouping) {
-  match step {
-    :touch(touch) => @touch(touch)
-    :group(x, group) => {
-      (@cursor, @typed_name) = (at(i32(x), 0), group?.name else "")
-      @accept_name(:group)
-    }
-  }
-}
-
-// What a row of three squares should hold, by the words of NOTES.md.
+// What a row of three squares should hold, by the words of README.md and NOTES.md.
 data Row { doors: List<Place?>, groups: Map<Place, Place> = Map() }
 
-fn Row.after(self, step: Regrouping) -> Row {
+fn Row.after(self, touch: Touch) -> Row {
   var next = copy self
-  match step {
-    :touch(:name(x, place)) => {
+  match touch {
+    :name(x, place) => {
       next.doors[x] = place
       if place is some(given) and not @doors.has(place) and @doors[x] is some(former) {
         _ = next.groups.swap_remove(given)
         if @groups.get(former) is some(group) { next.groups[given] = group }
       }
     }
-    :touch(:erase(x)) => next.doors[x] = none
-    :touch(:cycle(_)) => {}
+    :erase(x) => next.doors[x] = none
+    :cycle(_) => {}
     :group(x, group) => if @doors[x] is some(place) {
       if group is some(given) { next.groups[place] = given } else { next.groups.swap_remove(place) }
     }
@@ -85,12 +77,12 @@ fn Row.after(self, step: Regrouping) -> Row {
 }
 
 test "a group stays with its name, passes on at a rename, and never shares a name" (
-  steps: List<Regrouping>,
+  touches: List<Touch>,
 ) {
   var state = App.new(Ship.new()), row = Row { doors: [none, none, none] }
-  for step in [:touch(:name(0, :bar)), :touch(:name(1, :gym)), :group(0, :theatre)] + steps {
-    state.regroup(step)
-    row = row.after(step)
+  for touch in [:name(0, :bar), :name(1, :gym), :group(0, :theatre)] + touches {
+    state.touch(touch)
+    row = row.after(touch)
     for x, place in row.doors {
       expect state.draft.plan.square(at(i32(x), 0)).destination == place.map(it => Name(it.name))
     }
@@ -102,14 +94,12 @@ test "a group stays with its name, passes on at a rename, and never shares a nam
 }
 
 test "a new name never makes a door less important or changes its group, and one undo takes it back" (
-  steps: List<Regrouping>,
+  touches: List<Touch>,
 ) {
   var state = App.new(Ship.new())
-  for touch in [Touch.name(0, :bar), :cycle(0), :name(1, :bar), :name(2, :gym)] {
+  for touch in [:name(0, :bar), :cycle(0), :name(1, :bar), :name(2, :gym)] + touches {
     state.touch(touch)
   }
-
-  for step in steps { state.regroup(step) }
 
   earlier = state.draft.plan.value
   for x in 0..3 {
