@@ -184,18 +184,19 @@ spec fn has_its_need(line: NameLine, needs: [Need]) -> Bool {
 }
 
 // Whether a destination that can be reached goes untold only if each line is for one that's needed
-// at least as much. The lines of a group that has a line count together.
-spec fn goes_by_need(chart: Chart, written: Sign, needs: [Need]) -> Bool {
+// at least as much. The lines of a group that has a line count together, as its most needed
+// destination.
+pub spec fn goes_by_need(chart: Chart, written: Sign, need_of: fn(Size) -> Int) -> Bool {
   every index, destination in chart.destinations {
     if destination.is_beyond(written.node) and not written.tells(chart, index) {
-      need = needs.get(index)?.choosing else 0
       are_names_needed = every line in written.names {
-        line.need.choosing >= need or written.has_line_for_group_of(chart, line.destination)
+        need_of(line.destination) >= need_of(index)
+          or written.has_line_for_group_of(chart, line.destination)
       }
 
       are_names_needed and every line in written.group_lines {
         any other, member in chart.destinations {
-          member.group == line.group and (needs.get(other)?.choosing else 0) >= need
+          member.group == line.group and need_of(other) >= need_of(index)
         }
       }
     }
@@ -219,7 +220,7 @@ pub fn Sign.write(
   claim loses_nothing_to_groups(chart, result, line_count)
   claim every line in result.names { has_its_need(line, needs) }
   claim every line in result.ranked { has_its_need(line, needs) }
-  claim goes_by_need(chart, result, needs)
+  claim goes_by_need(chart, result, index => needs.get(index)?.choosing else 0)
   claim every line in result.group_lines {
     chart.destinations.any(member => member.group == line.group)
   }
@@ -249,7 +250,7 @@ proof fn filling_goes_by_need(chart: Chart, written: Sign, line_count: LineCount
     if destination.is_beyond(written.node) { written.ranked.any(line => line.destination == index) }
   }
 
-  claim goes_by_need(chart, written, needs)
+  claim goes_by_need(chart, written, index => needs.get(index)?.choosing else 0)
 }
 
 // Nothing takes their place.

@@ -29,23 +29,9 @@ pub spec fn is_sound(chart: Chart, node: Size, facing: Side, written: Sign) -> B
     and misleads_nobody(chart, written)
 }
 
-// Whether nothing that can be reached, and isn't told, is needed more than something that has a
-// line. The lines of a group that has a line count together, as its most needed destination.
+// Whether the sign goes by the needs of the walks that really come to it.
 spec fn has_the_most_needed(chart: Chart, place: (Size, Side), written: Sign) -> Bool {
-  every index, destination in chart.destinations {
-    if destination.is_beyond(place.0) and not written.tells(chart, index) {
-      need = need_at(chart, place, index, chart.origins)
-      (every line in written.names {
-        need_at(chart, place, line.destination, chart.origins) >= need
-          or written.has_line_for_group_of(chart, line.destination)
-      })
-        and every line in written.group_lines {
-          any other, member in chart.destinations {
-            member.group == line.group and need_at(chart, place, other, chart.origins) >= need
-          }
-        }
-    }
-  }
+  sign.goes_by_need(chart, written, index => need_at(chart, place, index, chart.origins))
 }
 
 // Whether the lines that were left off are the idle ones, but for those whose group has a line.
