@@ -18,6 +18,9 @@ pub type Signage { pub readonly chart: Chart, pub readonly signs: Map<(Size, Sid
     }
   }
 
+// The place of the only sign that someone can read: on their square, and facing back at them.
+pub spec fn place_faced(stance: Stance) -> (Size, Side) { (stance.node, stance.looking.opposite()) }
+
 pub spec fn is_sound(chart: Chart, node: Size, facing: Side, written: Sign) -> Bool {
   written.node == node
     and written.facing == facing
@@ -53,9 +56,7 @@ spec fn takes_nothing_from_a_walk(chart: Chart, place: (Size, Side), written: Si
   every index, destination in chart.destinations {
     if written.has_left_off(index) {
       destination.importance != :vital and every origin in chart.origins {
-        every stance in known_route(chart, origin, index) else [] {
-          (stance.node, stance.looking.opposite()) != place
-        }
+        every stance in known_route(chart, origin, index) else [] { place_faced(stance) != place }
       }
     }
   }
@@ -69,7 +70,7 @@ spec fn is_faced(chart: Chart, place: (Size, Side), destination: Size, origins: 
 }
 
 spec fn faces(place: (Size, Side), route: [Stance]) -> Bool {
-  route.any(stance => (stance.node, stance.looking.opposite()) == place)
+  route.any(stance => place_faced(stance) == place)
 }
 
 // What a destination's walks count for at a sign: its weight, for each time that one from these
@@ -84,7 +85,7 @@ spec fn need_at(chart: Chart, place: (Size, Side), destination: Size, origins: [
 
 spec fn choices_at(chart: Chart, place: (Size, Side), route: [Stance]) -> Int {
   route.count(stance => {
-    (stance.node, stance.looking.opposite()) == place and choice_count(chart, stance) > 1
+    place_faced(stance) == place and choice_count(chart, stance) > 1
   })
 }
 

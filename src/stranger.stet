@@ -2,7 +2,7 @@
 import ./chart { Origin, Stance, choice_count, stance_after }
 import ./distances { is_shortest }
 import ./sign { Line }
-import ./signage { Signage }
+import ./signage { Signage, place_faced }
 import ./walkways { Way }
 
 pub table Lapse   | message: Str {
@@ -19,7 +19,7 @@ pub data Step { stance: Stance, cue: Cue, way: Way }
 // Whether a sign on this square, turned toward the stranger, has this line, and it's the one for
 // their destination.
 spec fn can_read(signage: Signage, stance: Stance, destination: Size, line: Line) -> Bool {
-  seen = signage.signs.get((stance.node, stance.looking.opposite())) else return false
+  seen = signage.signs.get(place_faced(stance)) else return false
   match line {
     :name(own) => seen.names.has(own) and own.destination == destination
     :group(shared) => seen.group_lines.has(shared)
@@ -29,8 +29,7 @@ spec fn can_read(signage: Signage, stance: Stance, destination: Size, line: Line
 }
 
 spec fn is_told(signage: Signage, stance: Stance, destination: Size) -> Bool {
-  signage.signs.get((stance.node, stance.looking.opposite())) is some(seen)
-    and seen.tells(signage.chart, destination)
+  signage.signs.get(place_faced(stance)) is some(seen) and seen.tells(signage.chart, destination)
 }
 
 // Whether there's no one way on, and no sign that they can read tells them the way.
