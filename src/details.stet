@@ -80,14 +80,12 @@ fn show_signs(state: App, node: Size) {
 // Draws a sign as its reader sees it, with a row for each line that it holds.
 pub fn show_board(state: App, written: Sign) {
   found = state.draft.survey.value
-  square = found.signage.chart.walkways.nodes[written.node].square
-  line_count = square.signs.get(written.facing) else panic("a sign that's written is hung")
   ui.column(padding: (1, 0), style: board, () => {
     for line in wording.in_reading_order(written) {
       ui.text(wording.line_text(state.draft.plan.value, found, written.node, line))
     }
 
-    for _ in written.lines().size..line_count { ui.label("·") }
+    for _ in written.lines().size..written.line_count { ui.label("·") }
   })
 }
 

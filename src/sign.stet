@@ -20,14 +20,17 @@ pub data GroupLine { group: Size, arrow: Arrow, landing: Landing? }
 
 pub type Line = name(NameLine) | group(GroupLine)
 
-// `ranked` has the line that each destination would have by name, whether or not there's room for
-// it. It and `names` begin with the most needed. `left_off` has the names that there was room for,
-// but which were idle.
+// `names` begins with the most needed.
 pub data Sign {
   node: Size,
   facing: Side,
+  // How many lines it holds. It may have fewer.
+  line_count: LineCount,
   names: List<NameLine>,
   group_lines: List<GroupLine>,
+  // Only claims and tests read these last two, which record how the sign was filled. `ranked` has
+  // the line that each destination would have by name, most needed first, whether or not there's
+  // room for it. `left_off` has the names that there was room for, but which were idle.
   ranked: List<NameLine>,
   left_off: List<NameLine> = [],
 }
@@ -213,7 +216,7 @@ pub fn Sign.write(
 ) -> Sign {
   require node < chart.walkways.nodes.size, needs.size == chart.destinations.size
 
-  claim result.node == node and result.facing == facing
+  claim result.node == node and result.facing == facing and result.line_count == line_count
   claim result.size() <= line_count and result.left_off.is_empty()
   claim misleads_nobody(chart, result)
   claim is_well_filled(chart, result, line_count)
@@ -231,6 +234,7 @@ pub fn Sign.write(
   written = Sign {
     node,
     facing,
+    line_count,
     names: names.sorted_by(line => rank(chart, node, line)),
     group_lines,
     ranked,

@@ -26,6 +26,7 @@ pub spec fn is_sound(chart: Chart, node: Size, facing: Side, written: Sign) -> B
     and written.facing == facing
     and node < chart.walkways.nodes.size
     and chart.walkways.nodes[node].square.signs.get(facing) is some(line_count)
+    and written.line_count == line_count
     and written.size() + written.left_off.size <= line_count
     and is_well_filled(chart, written, line_count)
     and loses_nothing_to_groups(chart, written, line_count)

@@ -49,9 +49,10 @@ pub fn schedule(plan: Ship, found: Survey) -> Text {
     "{found.signage.signs.size.with_noun("sign", "signs")}. {found.summary()}.\n{preamble}\n"
   for _, written in found.signage.signs {
     node = found.signage.chart.walkways.nodes[written.node]
-    line_count = node.square.signs.get(written.facing) else panic("a sign that's written is hung")
     text.add("\n{plan.decks[node.spot.deck].name}, square {node.spot.point}, ")
-    text.add("facing {written.facing.toward}, holds {line_count.with_noun("line", "lines")}")
+    text.add(
+      "facing {written.facing.toward}, holds {written.line_count.with_noun("line", "lines")}"
+    )
     text.add(if written.lines().is_empty() { ", blank\n" } else { ":\n" })
     for line in in_reading_order(written) {
       text.add("  {line_text(plan, found, written.node, line)}\n")
