@@ -6,7 +6,7 @@ import ./screen { Desk, desk_after, paragraphs, screen_after }
 import ./ship { Ship }
 import ./sketch { Three, at, crossroads, drawn_spots, each_maze, maze, shop_tee }
 
-test "a full sign shows its own lines, and not those that were left off" {
+test "a full sign shows its own lines, and not those that it had no room for" {
   var plan = crossroads()
   plan.apply(:set_sign(at(0, 0), :aft, 2))
   var desk = Desk.new(plan)
@@ -82,7 +82,7 @@ fn crowded_crossroads(room_count: Int) -> Ship {
   plan
 }
 
-test "a sign isn't cut short to make room for the list of what it leaves off" {
+test "a full sign isn't cut short by a long list of the destinations that didn't fit" {
   expect screen_after(crowded_crossroads(60), "ns\r9").contains("→ Spa")
 }
 

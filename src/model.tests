@@ -1,5 +1,6 @@
-// A slow model of the strangers, written from the words of SPEC.md and NOTES.md. It reads the plan
-// and the signs' lines, and calls none of the code that finds ways, measures them or turns arrows.
+// A slow model of the rules: the strangers' walks, how a sign is filled, which idle lines are left
+// off, and the words on the screen and in the export. It's written from SPEC.md, README.md and
+// NOTES.md. It reads the plan and the signs' lines, and calls none of the code that it checks.
 import ./compass { Arrow, Side }
 import ./ship { Importance, Ship, Spot }
 import ./sign { Sign }
@@ -181,8 +182,16 @@ table walk_weight(importance: Importance) -> Int {
   :vital  => 10
 }
 
-// A name that a sign could have. The lowest rank has the best right to be on it.
-pub data Candidate { name: Text, move: Move, rank: (Int, Int, Bool, Int, Int, Text) }
+// A name that a sign could have.
+pub data Candidate {
+  name: Text,
+  move: Move,
+  // Whether a walk to it comes face to face with the sign, and whether one has to choose there.
+  has_readers: Bool,
+  is_needed: Bool,
+  // This is only for sorting. The lowest rank has the best right to be on the sign.
+  rank: (Int, Int, Bool, Int, Int, Text),
+}
 
 // A group's line, with the destinations that it stands for.
 pub data SharedLine { group: Text, members: List<Candidate> }
@@ -259,8 +268,7 @@ fn choose_wording(all: [Place], spot: Spot, ranked: [Candidate], line_count: Int
   }
 
   for line in ranked {
-    is_needed = line.rank.0 < 0
-    if is_needed and wordings.any(wording => wording.tells(line.name)) {
+    if line.is_needed and wordings.any(wording => wording.tells(line.name)) {
       wordings.retain(wording => wording.tells(line.name))
     }
   }
@@ -283,8 +291,9 @@ pub fn sign_lines(plan: Ship) -> Map<(Spot, Side), Wording> {
 }
 
 fn is_idle(plan: Ship, facing: Side, line: Candidate) -> Bool {
-  has_readers = line.rank.1 < 0
-  turn(facing, line.move).0 == "↓" and not has_readers and plan.importance_of(line.name) != :vital
+  turn(facing, line.move).0 == "↓"
+    and not line.has_readers
+    and plan.importance_of(line.name) != :vital
 }
 
 // An idle line goes if each group's line is still allowed without it, and still reads the same.
@@ -328,7 +337,13 @@ pub fn filled_signs(plan: Ship) -> Map<(Spot, Side), Wording> {
         lengths.get(spot) else panic("it can be reached"),
         Text(name),
       )
-      lines.get_or_insert((spot, facing), []).push(Candidate { name, move, rank })
+      lines.get_or_insert((spot, facing), []).push(Candidate {
+        name,
+        move,
+        has_readers: not readers.is_empty(),
+        is_needed: readers.any(visit => visit.has_choice),
+        rank,
+      })
     }
   }
 

@@ -33,7 +33,7 @@ pub fn crossroads() -> Ship {
   plan
 }
 
-// The ticket's T, with a sign of this many lines where its corridors meet, at (2, 3):
+// A T, with a sign of this many lines where its corridors meet, at (2, 3):
 //
 //                Grill
 //                Cafe

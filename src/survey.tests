@@ -51,6 +51,10 @@ test "a destination that's cut off is reported, and one that's at the start isn'
 }
 
 // Returns where a stranger first has to guess, and the side that they came from.
+//
+// The strangers of `model.walks` know the best route, and only ask whether a sign would have told
+// them. This one knows no route, and goes wherever the arrows point. So it shows that signs alone
+// get a guided stranger there, even if the model and the code share a mistake about routes.
 fn first_guess(plan: Ship, signs: Signage, start: Spot, destination: Size) -> (Spot, (Int, Int))? {
   side = (plan.square(start).start else panic("it's a start")).looking
   var spot = start, looking = (side.dx, side.dy)
@@ -107,7 +111,7 @@ test "every arrow shortens the walk, and every sign is filled as far as it can b
   }
 }
 
-test "the first guesses are marked, just where the model's strangers make them" (
+test "the first guesses are marked, just where a stranger who has only the signs makes them" (
   doodles: List<Doodle>,
   seed: u64,
 ) {
