@@ -71,14 +71,7 @@ test "the directory goes by name whatever the case, and has only what's on the p
   expect not schedule(plan, Survey.new(plan)).contains("Sport")
 }
 
-test "the schedule has each line of each sign once" {
-  found = Survey.new(ferry())
-  printed = schedule(ferry(), found).lines().count(line => line.starts_with("  "))
-  expect printed == found.signage.signs.values().sum(written => written.names.size)
-}
-
-test "the schedule has the model's wording for every sign, and then its directory" (seed: u64) {
-  plan = each_maze(seed)
+fn check_against_model(plan: Ship) {
   expected = model.sign_lines(plan)
   entries = schedule(plan, Survey.new(plan)).split_text("\n\n").map(entry => Text(entry))
   expect entries[1 + expected.size..].map(entry => Text(entry.trim_end())) == model.directory(plan)
@@ -90,6 +83,12 @@ test "the schedule has the model's wording for every sign, and then its director
     expect printed == model.sign_text(plan, spot, facing, lines)
   }
 }
+
+test "the schedule has the model's wording for every sign, and then its directory" (seed: u64) {
+  check_against_model(each_maze(seed))
+}
+
+test "the ferry's schedule is the model's too" { check_against_model(ferry()) }
 
 test "the generated ships have every kind of group's line" {
   plans = List.filled_by(20, seed => grouped_maze(u64(seed)))
