@@ -262,6 +262,23 @@ test "e exports what --print prints, with the latest change in it" with scenario
   })
 }
 
+test "the ferry's worst gap is closed and exported as README.md shows" with scenarios {
+  scenarios.run(main, autostart: false, () => {
+    process = start("ferry.json --sample")
+    press(process, "n", "Gap 1 of 8. s and then Enter hangs a sign facing forward.")
+    press(process, "s\r", "5 of 19 walks guided all the way, guessing at 5 junctions")
+    press(process, "e", "Wrote the wording of 7 signs to signs.txt.")
+    expect read_file("signs.txt") is some(exported) and exported.contains("""
+      Promenade, square 6,4, facing forward, holds 4 lines:
+        ↑ Restaurant
+        ← Toilets
+        → Muster A
+
+
+      """)
+  })
+}
+
 test "an export never replaces the plan, and says if it fails" with scenarios {
   scenarios.run(main, autostart: false, () => {
     press(start("signs.txt"), "e", "would replace the plan")
