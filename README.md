@@ -185,8 +185,8 @@ tests check these things:
 - **The export.** Its text and its directory are right, and it leaves other ships' plans alone. Each
   arrow in it is also followed on a ship of 18 decks, 6,900 squares, 100 starting points and 100
   destinations, with and without groups. An edit there takes about 0.2 s.
-- **Saving.** A saved plan reads back. It's saved as you work, and isn't lost to a full disk, a power
-  cut, or several copies of the program that save one file at the same moment.
+- **Saving.** The plan is saved as you work, and reads back. Saving is also tried with a full disk, a
+  power cut, and several copies of the program that save one file at the same moment.
 - **Getting out.** A save is tried first, then a rescue, and the plan is printed only if both fail.
   The program says where the plan went, and leaves the terminal as it found it. The editor stops at a
   signal or a closed terminal, and no signal that can be caught ends the program too soon. What the
